@@ -1,0 +1,14 @@
+# Notes
+
+## Open questions about the spec
+- **Which format is a "feature file"?** We take it to be Gherkin, with English keywords. Gherkin has no escapes outside its tables, so `\u{…}` is added for just the text that it would lose.
+- **Does "exactly the original cases" include their order?** We take it not to, since grouping brings together cases that were apart. Every case comes back as often as it was given.
+- **Does the text have to show where a pattern ends and a value begins?** We take it not to. The file is for people, so it has each step's sentence. The folded feature that it's written from keeps the patterns and the values apart.
+
+## Rules that must always hold
+1. Expanding the shared setup and the tables gives back my cases: none is lost, added or changed, and their steps are in order.
+2. A step is in the shared setup only if every one of my cases begins with it.
+3. Every case has all of its own tags, and no other case's.
+4. My text is never mistaken for a placeholder, a table divider or a line of its own.
+5. Cases that differ only in values are one scenario, with columns for just the values that vary.
+6. A table's columns line up.
