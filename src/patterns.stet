@@ -1,0 +1,74 @@
+// Phrase patterns, such as "a balance of {balance}", in which each pair of braces is a slot for a
+// value.
+
+// A slot's name can head a column, so it can't hold anything that would need an escape there, or
+// that would end a placeholder. Other punctuation is refused because it's most likely JSON or code
+// whose braces weren't doubled.
+pub type SlotName = Text where it == it.trim() and it.char_list().all(is_name_char)
+
+// The literal text comes before, between and after the slots.
+pub type Pattern { pub readonly literals: List<Text>, pub readonly slots: List<SlotName> }
+  where literals.size == slots.size + 1
+
+Pattern is Equal
+
+pub type PatternProblem = unclosed_slot | stray_closing_brace | bad_slot_name(Text)
+
+pub PatternProblem is Shown {
+  fn text(self) -> Text {
+    match self {
+      :unclosed_slot => `a { is never closed (write {{ for a literal one)`
+      :stray_closing_brace => `a } closes nothing (write }} for a literal one)`
+      :bad_slot_name(name) =>
+        "\{{name}} isn't a slot: a name has letters, digits, _, - and inner spaces"
+    }
+  }
+}
+
+const braces = ascii_set(`{}`)
+
+pub fn Pattern.parse(source: Str) -> Pattern fails PatternProblem {
+  var literals = List<Text>(), slots = List<SlotName>(), literal = "", rest = source
+  while rest.find_in(braces) is some(at) {
+    decreases rest.size
+
+    literal.add(rest[..at])
+    brace = rest[at]
+    rest = rest[at + 1..]
+    if rest.get(0) == brace {
+      literal.push_char(Char(brace))
+      rest = rest[1..]
+    } else if brace == '}' {
+      fail :stray_closing_brace
+    } else {
+      (name, after) = rest.cut('}')
+      rest = after else fail :unclosed_slot
+      slots.push(SlotName.of(name) else fail :bad_slot_name(name))
+      literals.push(replace(edit literal, ""))
+    }
+  }
+
+  literals.push(literal + rest)
+  Pattern { literals, slots }
+}
+
+// Returns the sentence that has these values in the slots.
+pub fn Pattern.fill(self, values: [Text]) -> Text {
+  require values.size == @slots.size
+
+  var sentence = copy @literals[0]
+  for slot, value in values {
+    sentence.add(value)
+    sentence.add(@literals[slot + 1])
+  }
+
+  sentence
+}
+
+fn is_name_char(c: Char) -> Bool {
+  if Int(c) < 128 {
+    return c is 'a'..='z' | 'A'..='Z' | '0'..='9' | '_' | '-' | ' '
+  }
+
+  not (c.is_space() or c.is_unsafe_to_print() or c == '\u{feff}')
+}
