@@ -3,6 +3,7 @@
 pub module
 
 import ./src/cases
+import ./src/layout
 import ./src/patterns
 
 pub type Case = cases.Case
@@ -31,3 +32,7 @@ pub fn when(pattern: Str, take values: List<Text> = []) -> Step fails InvalidSte
 pub fn then(pattern: Str, take values: List<Text> = []) -> Step fails InvalidStep {
   Step.new(:outcome, pattern, values)
 }
+
+// Returns the text of a feature file that has these cases. Any text can be a title, a name, a tag
+// or a value.
+pub fn write(title: Str, test_cases: [Case]) -> Text { layout.feature_text(title, test_cases) }

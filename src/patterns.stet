@@ -1,6 +1,8 @@
 // Phrase patterns, such as "a balance of {balance}", in which each pair of braces is a slot for a
 // value.
 
+import ./escapes
+
 // A slot's name can head a column, so it can't hold anything that would need an escape there, or
 // that would end a placeholder. Other punctuation is refused because it's most likely JSON or code
 // whose braces weren't doubled.
@@ -70,5 +72,5 @@ fn is_name_char(c: Char) -> Bool {
     return c is 'a'..='z' | 'A'..='Z' | '0'..='9' | '_' | '-' | ' '
   }
 
-  not (c.is_space() or c.is_unsafe_to_print() or c == '\u{feff}')
+  not (c.is_space() or escapes.is_hidden(c))
 }

@@ -1,0 +1,18 @@
+test "a line of ordinary text is left alone" {
+  text =
+    each("", "3 < 5 | 5 > 3", "<b>hi</b>", `C:\users\new`, "# 1 @ home", "naïve  日本語 👍", `\`)
+  expect line(text) == text
+}
+
+test "a line escapes what would be lost or misread" {
+  expect line("a\nThen b\r\t") == `a\u{a}Then b\u{d}\u{9}`
+  expect line("  a b\u{a0}") == `\u{20} a b\u{a0}`
+  expect line("a\u{2028}\u{85}\u{202e}\u{feff}b") == `a\u{2028}\u{85}\u{202e}\u{feff}b`
+  expect line(`\u{20}`) == `\u{5c}u{20}`
+}
+
+test "a tag stays one tag" {
+  expect tag("issue:#12/b") == "issue:#12/b"
+  expect tag("needs review") == `needs\u{20}review`
+  expect tag("@a@b\\\n") == `\u{40}a\u{40}b\u{5c}\u{a}`
+}
