@@ -1,0 +1,82 @@
+// A slow and strict reader of feature files. It follows Gherkin's rules and the escapes that
+// README.md lists, and shares no code with the package.
+
+import unicode
+
+// A case as the reader of a file sees it. Each step is "Given", "When" or "Then", and a sentence.
+pub data ReadCase { name: Text, tags: List<Text>, steps: List<(Text, Text)> }
+
+pub data ReadFeature { title: Text, cases: List<ReadCase> }
+
+pub fn read_feature(text: Str) -> ReadFeature {
+  var lines = text.split_in(line_breaks).map(line => Text.from_chars(trim(line).char_list()))
+  lines.retain(line => not line.is_empty())
+  lines.reverse()
+
+  title = read_heading(edit lines, "Feature:") else panic("the first line isn't the feature's")
+  var cases = List<ReadCase>()
+  while not lines.is_empty() {
+    tags = read_tags(edit lines)
+    name = read_heading(edit lines, "Scenario:") else panic("a line isn't part of a scenario")
+    cases.push(ReadCase { name, tags, steps: read_steps(edit lines) })
+  }
+
+  ReadFeature { title, cases }
+}
+
+const line_breaks = ascii_set("\n\r\u{b}\u{c}")
+
+fn trim(text: Str) -> Str {
+  unicode.trim_where(text, c => c.is_space() or c == '\u{feff}')
+}
+
+// Takes the next line, which is the last in the list, if it begins with the keyword.
+fn read_line(edit lines: List<Text>, keyword: Str) -> Text? {
+  rest: Text = trim(try (try lines.last()).strip_prefix(keyword))
+  _ = lines.pop()
+  rest
+}
+
+fn read_heading(edit lines: List<Text>, keyword: Str) -> Text? {
+  unescape(try read_line(edit lines, keyword))
+}
+
+fn read_tags(edit lines: List<Text>) -> List<Text> {
+  line = read_line(edit lines, "@") else return []
+  line.split('@').map(tag => {
+    expect unicode.words(tag).size == 1
+    unescape(trim(tag))
+  })
+}
+
+fn read_steps(edit lines: List<Text>) -> List<(Text, Text)> {
+  var steps = List<(Text, Text)>()
+  while lines.last() is some(line) and line.cut(' ').0 is "Given" | "When" | "Then" | "And" {
+    word: Text = line.cut(' ').0
+    keyword = if word == "And" { steps[steps.size - 1].0 } else { word }
+    sentence = read_line(edit lines, "{word} ") else panic("a step has no sentence")
+    steps.push((keyword, unescape(sentence)))
+  }
+
+  steps
+}
+
+fn unescape(text: Str) -> Text {
+  var out = "", rest = text
+  while not rest.is_empty() { read_char(edit rest, edit out) }
+  out
+}
+
+fn read_char(edit rest: Str, edit out: Text) {
+  if rest.strip_prefix(`\u{`) is some(escape) {
+    (digits, after) = escape.cut('}')
+    rest = after else panic("an escape isn't closed")
+    if digits.is_empty() { return }
+    code = digits.parse_digits(16) else panic("an escape isn't hexadecimal")
+    out.push_char(Char.of(u32(code)) else panic("an escape isn't a character"))
+  } else {
+    c = rest.next_char() else panic("the text has ended")
+    expect not c.is_unsafe_to_print()
+    out.push_char(c)
+  }
+}

@@ -1,0 +1,26 @@
+import scenarios { Case, Step }
+import ./reader { ReadCase, read_feature }
+import ./samples { sample_cases }
+
+test "reading the file gives back every case" (title: Text, extra: List<Text>) {
+  for _ in 0..10 {
+    cases = sample_cases(extra)
+    feature = read_feature(scenarios.write(title, cases))
+    expect feature.title == title
+    expect feature.cases == cases.map(as_read)
+  }
+}
+
+fn as_read(case: Case) -> ReadCase {
+  ReadCase { name: case.name, tags: case.tags, steps: case.steps.map(as_read_step) }
+}
+
+fn as_read_step(step: Step) -> (Text, Text) {
+  keyword = match step.phase {
+    :setup => "Given"
+    :action => "When"
+    :outcome => "Then"
+  }
+
+  (keyword, step.sentence())
+}
