@@ -12,3 +12,6 @@
 4. My text is never mistaken for a placeholder, a table divider or a line of its own.
 5. Cases that differ only in values are one scenario, with columns for just the values that vary.
 6. A table's columns line up.
+
+## Other rules
+- A step that follows one of the same phase begins with "And". A scenario's first step never does, even after a background.

@@ -3,6 +3,7 @@
 pub module
 
 import ./src/cases
+import ./src/features
 import ./src/layout
 import ./src/patterns
 
@@ -35,4 +36,6 @@ pub fn then(pattern: Str, take values: List<Text> = []) -> Step fails InvalidSte
 
 // Returns the text of a feature file that has these cases. Any text can be a title, a name, a tag
 // or a value.
-pub fn write(title: Str, test_cases: [Case]) -> Text { layout.feature_text(title, test_cases) }
+pub fn write(title: Str, test_cases: [Case]) -> Text {
+  layout.feature_text(features.fold(title, test_cases))
+}

@@ -2,11 +2,17 @@
 
 import ./cases { Case, Phase, Step }
 import ./escapes
+import ./features { Feature }
 
-pub fn feature_text(title: Str, all_cases: [Case]) -> Text {
+pub fn feature_text(feature: Feature) -> Text {
   var out = ""
-  add_heading(edit out, "Feature", title)
-  for case in all_cases { add_plain_scenario(edit out, case) }
+  add_heading(edit out, "Feature", feature.title)
+  if not feature.background.is_empty() {
+    out.add("\n  Background:\n")
+    add_steps(edit out, feature.background)
+  }
+
+  for case in feature.scenarios { add_plain_scenario(edit out, case) }
   out
 }
 

@@ -14,11 +14,16 @@ pub fn read_feature(text: Str) -> ReadFeature {
   lines.reverse()
 
   title = read_heading(edit lines, "Feature:") else panic("the first line isn't the feature's")
+  has_background = read_line(edit lines, "Background:") is not none
+  background = if has_background { read_steps(edit lines) } else { [] }
+
   var cases = List<ReadCase>()
   while not lines.is_empty() {
     tags = read_tags(edit lines)
     name = read_heading(edit lines, "Scenario:") else panic("a line isn't part of a scenario")
-    cases.push(ReadCase { name, tags, steps: read_steps(edit lines) })
+    own_steps = read_steps(edit lines)
+    steps = if own_steps.is_empty() { [] } else { background + own_steps }
+    cases.push(ReadCase { name, tags, steps })
   }
 
   ReadFeature { title, cases }

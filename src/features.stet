@@ -1,0 +1,33 @@
+// Folds test cases into a feature, and expands a feature back into its cases.
+
+import ./cases { Case, Step }
+
+pub type Feature {
+  pub readonly title: Text,
+  pub readonly background: List<Step>,
+  pub readonly scenarios: List<Case>,
+}
+
+pub fn fold(title: Str, cases: [Case]) -> Feature {
+  background = shared_setup(cases)
+  rests = cases.map(case => Case { ..case, steps: copy case.steps[background.size..] })
+  Feature { title, background, scenarios: rests }
+}
+
+// Returns the cases that were folded, in the order in which the file has them.
+pub fn Feature.expand(self) -> List<Case> {
+  @scenarios.map(case => Case { ..case, steps: @background + case.steps })
+}
+
+// Returns the setup steps that every case begins with.
+fn shared_setup(cases: [Case]) -> List<Step> {
+  if cases.size < 2 { return [] }
+  var size = 0
+  while cases.all(case => can_share(case, size, cases[0])) { size += 1 }
+  copy cases[0].steps[..size]
+}
+
+// A case keeps its last step, since Gherkin skips the background of a scenario that has none.
+fn can_share(case: Case, at: Size, first: Case) -> Bool {
+  at < case.steps.size - 1 and case.steps[at].phase == :setup and case.steps[at] == first.steps[at]
+}
