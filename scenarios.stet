@@ -36,6 +36,18 @@ pub fn then(pattern: Str, take values: List<Text> = []) -> Step fails InvalidSte
 
 // Returns the text of a feature file that has these cases. Any text can be a title, a name, a tag
 // or a value.
-pub fn write(title: Str, test_cases: [Case]) -> Text {
-  layout.feature_text(features.fold(title, test_cases))
+pub fn write(title: Str, test_cases: [Case]) -> Text { fold(title, test_cases).text() }
+
+// A feature whose shared setup and tables have been worked out.
+pub type Feature { folded: features.Feature }
+
+// Does the first half of `write`, for a caller who wants to see what the file stands for.
+pub fn fold(title: Str, test_cases: [Case]) -> Feature {
+  Feature { folded: features.fold(title, test_cases) }
 }
+
+pub fn Feature.text(self) -> Text { layout.feature_text(@folded) }
+
+// Expands the shared setup and the tables. That gives back the cases that were folded, in the order
+// in which the file has them.
+pub fn Feature.expand(self) -> List<Case> { @folded.expand() }

@@ -1,22 +1,25 @@
 // Folds test cases into a feature, and expands a feature back into its cases.
 
 import ./cases { Case, Step }
+import ./outlines { Outline, structure }
 
 pub type Feature {
   pub readonly title: Text,
   pub readonly background: List<Step>,
-  pub readonly scenarios: List<Case>,
+  pub readonly outlines: List<Outline>,
 }
 
 pub fn fold(title: Str, cases: [Case]) -> Feature {
   background = shared_setup(cases)
   rests = cases.map(case => Case { ..case, steps: copy case.steps[background.size..] })
-  Feature { title, background, scenarios: rests }
+  groups = rests.group_by(structure)
+  Feature { title, background, outlines: groups.map((_, group) => Outline.of(group)) }
 }
 
 // Returns the cases that were folded, in the order in which the file has them.
 pub fn Feature.expand(self) -> List<Case> {
-  @scenarios.map(case => Case { ..case, steps: @background + case.steps })
+  rests = @outlines.flat_map(outline => outline.expand())
+  rests.map(case => Case { ..case, steps: @background + case.steps })
 }
 
 // Returns the setup steps that every case begins with.

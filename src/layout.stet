@@ -12,7 +12,10 @@ pub fn feature_text(feature: Feature) -> Text {
     add_steps(edit out, feature.background)
   }
 
-  for case in feature.scenarios { add_plain_scenario(edit out, case) }
+  for outline in feature.outlines {
+    for case in outline.expand() { add_plain_scenario(edit out, case) }
+  }
+
   out
 }
 
