@@ -21,6 +21,22 @@ pub fn line(text: Str) -> Text {
   out
 }
 
+// Escapes a table's cell, with Gherkin's own escapes where it has them.
+pub fn cell(text: Str) -> Text {
+  var out = ""
+  for (at, c) in unicode.char_indices(text) {
+    match c {
+      '|' => out.add(`\|`)
+      '\\' => out.add(`\\`)
+      '\n' => out.add(`\n`)
+      _ if is_hidden(c) or is_trimmed(text, at, c) => add_code_point(edit out, c)
+      else => out.push_char(c)
+    }
+  }
+
+  out
+}
+
 // Escapes the name of a tag, which a space would end and an @ would split.
 pub fn tag(text: Str) -> Text {
   var out = ""

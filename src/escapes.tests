@@ -11,6 +11,13 @@ test "a line escapes what would be lost or misread" {
   expect line(`\u{20}`) == `\u{5c}u{20}`
 }
 
+test "a cell stays one cell" {
+  expect cell("") == "" and cell("<a> b") == "<a> b"
+  expect cell("a|b\\|\n\\n\\") == `a\|b\\\|\n\\n\\`
+  expect cell(" a\tb ") == `\u{20}a\u{9}b\u{20}`
+  expect cell(`\u{20}`) == `\\u{20}`
+}
+
 test "a tag stays one tag" {
   expect tag("issue:#12/b") == "issue:#12/b"
   expect tag("needs review") == `needs\u{20}review`
