@@ -15,3 +15,6 @@
 
 ## Other rules
 - A step that follows one of the same phase begins with "And". A scenario's first step never does, even after a background.
+- A column is headed by its slot's name, or by "value" if the slot has none. Slots share a column if they have the same name and the same value in every row.
+- A heading is numbered, as in "amount 2", if another column has it, or if it appears in angle brackets in the outline's cases or the background.
+- Cases with the same structure and no value that varies are written as plain scenarios, one after another.

@@ -3,17 +3,24 @@
 import ./cases { Case, Phase, Step }
 import ./escapes
 import ./features { Feature }
+import ./headings
+import ./outlines { Argument, Column, Outline }
+import ./tables
 
 pub fn feature_text(feature: Feature) -> Text {
   var out = ""
-  add_heading(edit out, "Feature", feature.title)
+  add_title(edit out, "Feature", feature.title)
   if not feature.background.is_empty() {
     out.add("\n  Background:\n")
     add_steps(edit out, feature.background)
   }
 
   for outline in feature.outlines {
-    for case in outline.expand() { add_plain_scenario(edit out, case) }
+    if outline.has_varying_values() {
+      add_outline(edit out, outline, feature.background)
+    } else {
+      for case in outline.expand() { add_plain_scenario(edit out, case) }
+    }
   }
 
   out
@@ -22,11 +29,58 @@ pub fn feature_text(feature: Feature) -> Text {
 fn add_plain_scenario(edit out: Text, case: Case) {
   out.add("\n")
   add_tags(edit out, "  ", case.tags)
-  add_heading(edit out, "  Scenario", case.name)
+  add_title(edit out, "  Scenario", case.name)
   add_steps(edit out, case.steps)
 }
 
-fn add_heading(edit out: Text, keyword: Str, title: Str) {
+fn add_outline(edit out: Text, outline: Outline, background: [Step]) {
+  heading_of = column_headings(outline, background)
+  steps = outline.steps.map(step => {
+    values = step.arguments.map(argument => written(argument, heading_of))
+    Step { phase: step.phase, pattern: step.pattern, values }
+  })
+
+  out.add("\n")
+  add_title(edit out, "  Scenario Outline", written(outline.name, heading_of))
+  add_steps(edit out, steps)
+
+  // Only a whole table can have tags, so a row whose tags differ starts another.
+  lines = tables.lines(heading_of.map((column, heading) => [heading] + column.cells))
+  for row, tags in outline.row_tags {
+    if row == 0 or tags != outline.row_tags[row - 1] {
+      out.add("\n")
+      add_tags(edit out, "    ", tags)
+      out.add("    Examples:\n      {lines[0]}\n")
+    }
+
+    out.add("      {lines[row + 1]}\n")
+  }
+}
+
+// The headings are chosen against whole sentences, since a value and the text beside it can spell
+// a placeholder between them. Some tools also fill placeholders in tags and in the background.
+fn column_headings(outline: Outline, background: [Step]) -> Map<Column, Text> {
+  var texts = background.map(step => step.sentence())
+  for case in outline.expand() {
+    texts.push(case.name)
+    texts.extend(case.tags)
+    texts.append(case.steps.map(step => step.sentence()))
+  }
+
+  columns = outline.columns()
+  names = columns.map(column => if column.slot.is_empty() { "value" } else { copy column.slot })
+  chosen = headings.choose(names, texts)
+  Map.of_pairs(List.filled_by(columns.size, at => (columns[at], chosen[at])))
+}
+
+fn written(argument: Argument, heading_of: Map<Column, Text>) -> Text {
+  match argument {
+    :fixed(value) => value
+    :varying(column) => "<{heading_of[column]}>"
+  }
+}
+
+fn add_title(edit out: Text, keyword: Str, title: Str) {
   out.add(if title.is_empty() { "{keyword}:\n" } else { "{keyword}: {escapes.line(title)}\n" })
 }
 

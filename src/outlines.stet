@@ -13,10 +13,12 @@ pub type Argument = fixed(Text) | varying(Column)
 pub data Template { phase: Phase, pattern: Pattern, arguments: List<Argument> }
   where arguments.size == pattern.slots.size
 
-// What a case has apart from its steps.
-pub data Row { name: Text, tags: List<Text> }
-
-pub type Outline { pub readonly steps: List<Template>, pub readonly rows: List<Row> }
+// Each case is a row, and has its tags in `row_tags`.
+pub type Outline {
+  pub readonly name: Argument,
+  pub readonly steps: List<Template>,
+  pub readonly row_tags: List<List<Text>>,
+}
 
 // Cases that have the same structure differ only in their values, names and tags.
 pub fn structure(case: Case) -> List<(Phase, Pattern)> {
@@ -26,13 +28,33 @@ pub fn structure(case: Case) -> List<(Phase, Pattern)> {
 // Folds one or more cases that have the same structure.
 pub fn Outline.of(cases: [Case]) -> Outline {
   Outline {
+    name: argument("case", cases.map(case => case.name)),
     steps: List.filled_by(cases[0].steps.size, at => template(cases, at)),
-    rows: cases.map(case => Row { name: case.name, tags: case.tags }),
+    row_tags: cases.map(case => case.tags),
   }
 }
 
 // Returns the case that each row stands for.
-pub fn Outline.expand(self) -> List<Case> { List.filled_by(@rows.size, row => @case_at(row)) }
+pub fn Outline.expand(self) -> List<Case> { List.filled_by(@row_tags.size, row => @case_at(row)) }
+
+// Whether the cases differ in any value. They may still differ in their names and tags.
+pub fn Outline.has_varying_values(self) -> Bool {
+  @steps.any(step => step.arguments.any(argument => argument is :varying(_)))
+}
+
+// Returns the columns in the order in which they're used. Slots that have the same name, and the
+// same value in every row, share a column.
+pub fn Outline.columns(self) -> List<Column> {
+  var columns = Set<Column>()
+  if @name is :varying(column) { columns.add(column) }
+  for step in @steps {
+    for argument in step.arguments {
+      if argument is :varying(column) { columns.add(column) }
+    }
+  }
+
+  columns.into_list()
+}
 
 fn template(cases: [Case], at: Size) -> Template {
   Step { phase, pattern, .. } = cases[0].steps[at]
@@ -52,7 +74,7 @@ fn argument(slot: SlotName, take cells: List<Text>) -> Argument {
 }
 
 fn Outline.case_at(self, row: Size) -> Case {
-  Case { name: @rows[row].name, tags: @rows[row].tags, steps: @steps.map(step => step.at(row)) }
+  Case { name: @name.at(row), tags: @row_tags[row], steps: @steps.map(step => step.at(row)) }
 }
 
 fn Template.at(self, row: Size) -> Step {

@@ -20,13 +20,78 @@ pub fn read_feature(text: Str) -> ReadFeature {
   var cases = List<ReadCase>()
   while not lines.is_empty() {
     tags = read_tags(edit lines)
-    name = read_heading(edit lines, "Scenario:") else panic("a line isn't part of a scenario")
-    own_steps = read_steps(edit lines)
-    steps = if own_steps.is_empty() { [] } else { background + own_steps }
-    cases.push(ReadCase { name, tags, steps })
+    if read_heading(edit lines, "Scenario:") is some(name) {
+      cases.push(ReadCase { name, tags, steps: read_steps(edit lines) })
+    } else {
+      name = read_heading(edit lines, "Scenario Outline:") else panic("a scenario has no heading")
+      outline = ReadCase { name, tags, steps: read_steps(edit lines) }
+      expect has_examples_next(lines)
+      while has_examples_next(lines) { cases.append(read_examples(edit lines, outline)) }
+    }
+  }
+
+  for edit case in cases {
+    if not case.steps.is_empty() { case.steps = background + case.steps }
   }
 
   ReadFeature { title, cases }
+}
+
+fn has_examples_next(lines: [Text]) -> Bool {
+  lines.last_where(line => not line.starts_with("@")) == "Examples:"
+}
+
+fn read_examples(edit lines: List<Text>, outline: ReadCase) -> List<ReadCase> {
+  tags = outline.tags + read_tags(edit lines)
+  expect read_line(edit lines, "Examples:") == ""
+  headings = read_row(edit lines) else panic("a table has no headings")
+
+  var cases = List<ReadCase>()
+  while read_row(edit lines) is some(cells) {
+    expect cells.size == headings.size
+    steps = outline.steps.map(((keyword, text)) => (keyword, substitute(text, headings, cells)))
+    cases.push(ReadCase { name: substitute(outline.name, headings, cells), tags, steps })
+  }
+
+  cases
+}
+
+// Like Cucumber, this fills in one column after another, so it looks for placeholders in values
+// too.
+fn substitute(template: Str, headings: [Text], cells: [Text]) -> Text {
+  var text: Text = template
+  for at, heading in headings { text = text.replace("<{heading}>", cells[at]) }
+  text
+}
+
+fn read_row(edit lines: List<Text>) -> List<Text>? {
+  line = try read_line(edit lines, "|")
+  var cells = List<Text>(), start = 0, at = 0
+  while at < line.size {
+    if line[at] == '|' {
+      cells.push(unescape_cell(trim(line[start..at])))
+      start = at + 1
+    }
+
+    at += if line[at] == '\\' { 2 } else { 1 }
+  }
+
+  expect start == line.size
+  cells
+}
+
+fn unescape_cell(text: Str) -> Text {
+  var out = "", rest = text
+  while not rest.is_empty() {
+    if rest.starts_with(`\n`) or rest.starts_with(`\|`) or rest.starts_with(`\\`) {
+      out.add(if rest[1] == 'n' { "\n" } else { rest[1..2] })
+      rest = rest[2..]
+    } else {
+      read_char(edit rest, edit out)
+    }
+  }
+
+  out
 }
 
 const line_breaks = ascii_set("\n\r\u{b}\u{c}")

@@ -1,0 +1,68 @@
+import scenarios { Case, given, then, when }
+
+fn withdrawal(name: Str, who: Str, amount: Str, left: Str) -> Case {
+  steps = [
+    given("a cash machine"),
+    when(`{who} takes {amount} {currency}`, [who, amount, "euros"]),
+    then(`{who} has {amount}`, [who, left]),
+  ]
+
+  Case { name, steps }
+}
+
+test "cases that differ only in values become one table" {
+  cases = [withdrawal("Some", "Ann", "20", "80"), withdrawal("Everything", "Bo", "100", "0")]
+  expect scenarios.write("Cash", cases) == """
+    Feature: Cash
+
+      Background:
+        Given a cash machine
+
+      Scenario Outline: <case>
+        When <who> takes <amount> euros
+        Then <who> has <amount 2>
+
+        Examples:
+          | case       | who | amount | amount 2 |
+          | Some       | Ann | 20     | 80       |
+          | Everything | Bo  | 100    | 0        |
+
+    """
+}
+
+// Returns the trimmed lines for cases that have one name, and one step with each of these values.
+fn lines_for(pattern: Str, rows: [List<Text>]) -> List<Text> {
+  text = scenarios.write("", rows.map(values => Case { name: "A", steps: [when(pattern, values)] }))
+  text.lines()[1..].filter(line => not line.is_empty()).map(line => copy line.trim())
+}
+
+test "a slot with no name is headed as a value" {
+  expect lines_for(`I add {} to {}`, [["1", "2"], ["3", "4"]]) == [
+    "Scenario Outline: A",
+    "When I add <value> to <value 2>",
+    "Examples:",
+    "| value | value 2 |",
+    "| 1     | 2       |",
+    "| 3     | 4       |",
+  ]
+}
+
+test "cases with no value that varies stay plain scenarios" {
+  expect lines_for(`I add {n}`, [["1"], ["1"]])
+    == ["Scenario: A", "When I add 1", "Scenario: A", "When I add 1"]
+}
+
+test "literal text isn't taken for a placeholder or a divider" {
+  expect lines_for(`I type <a> | {a} {b}`, [["<b>", "x|y"], [`z\`, " "]]) == [
+    "Scenario Outline: A",
+    "When I type <a> | <a 2> <b 2>",
+    "Examples:",
+    `| a 2 | b 2    |`,
+    `| <b> | x\|y   |`,
+    `| z\\ | \u{20} |`,
+  ]
+}
+
+test "a value and the text beside it can't spell a placeholder" {
+  expect lines_for(`I type <{a}> {b}`, [["b", "1"], ["i", "2"]])[1] == "When I type <<a>> <b 2>"
+}
