@@ -18,3 +18,4 @@
 - A column is headed by its slot's name, or by "value" if the slot has none. Slots share a column if they have the same name and the same value in every row.
 - A heading is numbered, as in "amount 2", if another column has it, or if it appears in angle brackets in the outline's cases or the background.
 - Cases with the same structure and no value that varies are written as plain scenarios, one after another.
+- A case's tags keep their order and their repeats. So an outline has only the tags that all of its cases begin with.

@@ -13,13 +13,22 @@ pub fn fold(title: Str, cases: [Case]) -> Feature {
   background = shared_setup(cases)
   rests = cases.map(case => Case { ..case, steps: copy case.steps[background.size..] })
   groups = rests.group_by(structure)
-  Feature { title, background, outlines: groups.map((_, group) => Outline.of(group)) }
+  Feature {
+    title,
+    background,
+    outlines: groups.map((_, group) => Outline.of(gathered_by_tags(group))),
+  }
 }
 
 // Returns the cases that were folded, in the order in which the file has them.
 pub fn Feature.expand(self) -> List<Case> {
   rests = @outlines.flat_map(outline => outline.expand())
   rests.map(case => Case { ..case, steps: @background + case.steps })
+}
+
+// Brings together the cases that have the same tags, so that they can share a table.
+fn gathered_by_tags(cases: [Case]) -> List<Case> {
+  cases.group_by(case => case.tags).values().flat_map(group => group)
 }
 
 // Returns the setup steps that every case begins with.

@@ -41,6 +41,7 @@ fn add_outline(edit out: Text, outline: Outline, background: [Step]) {
   })
 
   out.add("\n")
+  add_tags(edit out, "  ", outline.tags)
   add_title(edit out, "  Scenario Outline", written(outline.name, heading_of))
   add_steps(edit out, steps)
 

@@ -13,9 +13,10 @@ pub type Argument = fixed(Text) | varying(Column)
 pub data Template { phase: Phase, pattern: Pattern, arguments: List<Argument> }
   where arguments.size == pattern.slots.size
 
-// Each case is a row, and has its tags in `row_tags`.
+// Each case is a row. Its tags are the outline's `tags`, followed by its own in `row_tags`.
 pub type Outline {
   pub readonly name: Argument,
+  pub readonly tags: List<Text>,
   pub readonly steps: List<Template>,
   pub readonly row_tags: List<List<Text>>,
 }
@@ -27,10 +28,12 @@ pub fn structure(case: Case) -> List<(Phase, Pattern)> {
 
 // Folds one or more cases that have the same structure.
 pub fn Outline.of(cases: [Case]) -> Outline {
+  tags = shared_tags(cases)
   Outline {
     name: argument("case", cases.map(case => case.name)),
+    tags,
     steps: List.filled_by(cases[0].steps.size, at => template(cases, at)),
-    row_tags: cases.map(case => case.tags),
+    row_tags: cases.map(case => copy case.tags[tags.size..]),
   }
 }
 
@@ -56,6 +59,14 @@ pub fn Outline.columns(self) -> List<Column> {
   columns.into_list()
 }
 
+// Returns the tags that every case begins with. Taking others would change the order of a case's.
+fn shared_tags(cases: [Case]) -> List<Text> {
+  first = cases[0].tags
+  var size = 0
+  while size < first.size and cases.all(case => case.tags.get(size) == first[size]) { size += 1 }
+  copy first[..size]
+}
+
 fn template(cases: [Case], at: Size) -> Template {
   Step { phase, pattern, .. } = cases[0].steps[at]
   arguments = List.filled_by(pattern.slots.size, slot => {
@@ -74,7 +85,11 @@ fn argument(slot: SlotName, take cells: List<Text>) -> Argument {
 }
 
 fn Outline.case_at(self, row: Size) -> Case {
-  Case { name: @name.at(row), tags: @row_tags[row], steps: @steps.map(step => step.at(row)) }
+  Case {
+    name: @name.at(row),
+    tags: @tags + @row_tags[row],
+    steps: @steps.map(step => step.at(row)),
+  }
 }
 
 fn Template.at(self, row: Size) -> Step {
