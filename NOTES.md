@@ -19,3 +19,4 @@
 - A heading is numbered, as in "amount 2", if another column has it, or if it appears in angle brackets in the outline's cases or the background.
 - Cases with the same structure and no value that varies are written as plain scenarios, one after another.
 - A case's tags keep their order and their repeats. So an outline has only the tags that all of its cases begin with.
+- If an outline's cases have different names, its title is the whole words that they all begin with, and the rest of each name is in a first column, "case".

@@ -35,6 +35,7 @@ fn add_plain_scenario(edit out: Text, case: Case) {
 
 fn add_outline(edit out: Text, outline: Outline, background: [Step]) {
   heading_of = column_headings(outline, background)
+  name = outline.name_start + written(outline.name_end, heading_of)
   steps = outline.steps.map(step => {
     values = step.arguments.map(argument => written(argument, heading_of))
     Step { phase: step.phase, pattern: step.pattern, values }
@@ -42,7 +43,7 @@ fn add_outline(edit out: Text, outline: Outline, background: [Step]) {
 
   out.add("\n")
   add_tags(edit out, "  ", outline.tags)
-  add_title(edit out, "  Scenario Outline", written(outline.name, heading_of))
+  add_title(edit out, "  Scenario Outline", name)
   add_steps(edit out, steps)
 
   // Only a whole table can have tags, so a row whose tags differ starts another.

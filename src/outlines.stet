@@ -13,9 +13,11 @@ pub type Argument = fixed(Text) | varying(Column)
 pub data Template { phase: Phase, pattern: Pattern, arguments: List<Argument> }
   where arguments.size == pattern.slots.size
 
-// Each case is a row. Its tags are the outline's `tags`, followed by its own in `row_tags`.
+// Each case is a row. Its name is `name_start` followed by `name_end`, and its tags are `tags`
+// followed by its own in `row_tags`.
 pub type Outline {
-  pub readonly name: Argument,
+  pub readonly name_start: Text,
+  pub readonly name_end: Argument,
   pub readonly tags: List<Text>,
   pub readonly steps: List<Template>,
   pub readonly row_tags: List<List<Text>>,
@@ -28,9 +30,11 @@ pub fn structure(case: Case) -> List<(Phase, Pattern)> {
 
 // Folds one or more cases that have the same structure.
 pub fn Outline.of(cases: [Case]) -> Outline {
+  name_start = shared_words(cases)
   tags = shared_tags(cases)
   Outline {
-    name: argument("case", cases.map(case => case.name)),
+    name_start,
+    name_end: argument("case", cases.map(case => copy case.name[name_start.size..])),
     tags,
     steps: List.filled_by(cases[0].steps.size, at => template(cases, at)),
     row_tags: cases.map(case => copy case.tags[tags.size..]),
@@ -49,7 +53,7 @@ pub fn Outline.has_varying_values(self) -> Bool {
 // same value in every row, share a column.
 pub fn Outline.columns(self) -> List<Column> {
   var columns = Set<Column>()
-  if @name is :varying(column) { columns.add(column) }
+  if @name_end is :varying(column) { columns.add(column) }
   for step in @steps {
     for argument in step.arguments {
       if argument is :varying(column) { columns.add(column) }
@@ -57,6 +61,14 @@ pub fn Outline.columns(self) -> List<Column> {
   }
 
   columns.into_list()
+}
+
+// Returns the whole words that every name begins with, and the space after them.
+fn shared_words(cases: [Case]) -> Str {
+  var shared = cases[0].name[..]
+  for case in cases { shared = shared.common_prefix(case.name) }
+  last_space = shared.bytes.find_last(' ') else return ""
+  shared[..last_space + 1]
 }
 
 // Returns the tags that every case begins with. Taking others would change the order of a case's.
@@ -86,7 +98,7 @@ fn argument(slot: SlotName, take cells: List<Text>) -> Argument {
 
 fn Outline.case_at(self, row: Size) -> Case {
   Case {
-    name: @name.at(row),
+    name: @name_start + @name_end.at(row),
     tags: @tags + @row_tags[row],
     steps: @steps.map(step => step.at(row)),
   }

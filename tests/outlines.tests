@@ -66,3 +66,17 @@ test "literal text isn't taken for a placeholder or a divider" {
 test "a value and the text beside it can't spell a placeholder" {
   expect lines_for(`I type <{a}> {b}`, [["b", "1"], ["i", "2"]])[1] == "When I type <<a>> <b 2>"
 }
+
+test "the words that every name begins with are the outline's title" {
+  (names, title, last_cell) = each<(List<Text>, Text, Text)>(
+    (["Taking out some", "Taking out something else"], "Taking out <case>", "something else"),
+    (["Taking out", "Taking out more"], "Taking <case>", "out more"),
+    (["Taking", "Taken"], "<case>", "Taken"),
+    (["Café é", "Café è"], "Café <case>", "è"),
+  )
+
+  cases = [withdrawal(names[0], "Ann", "1", "9"), withdrawal(names[1], "Bo", "2", "8")]
+  text = scenarios.write("Cash", cases)
+  expect text.contains("  Scenario Outline: {title}\n")
+  expect text.lines().last()?.split('|').get(1)?.trim() == last_cell
+}
