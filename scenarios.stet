@@ -43,6 +43,8 @@ pub type Feature { folded: features.Feature }
 
 // Does the first half of `write`, for a caller who wants to see what the file stands for.
 pub fn fold(title: Str, test_cases: [Case]) -> Feature {
+  claim every case in test_cases { result.folded.background.is_prefix_of(case.steps) }
+
   Feature { folded: features.fold(title, test_cases) }
 }
 

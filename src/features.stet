@@ -10,6 +10,8 @@ pub type Feature {
 }
 
 pub fn fold(title: Str, cases: [Case]) -> Feature {
+  claim every case in cases { result.background.is_prefix_of(case.steps) }
+
   background = shared_setup(cases)
   rests = cases.map(case => Case { ..case, steps: copy case.steps[background.size..] })
   groups = rests.group_by(structure)
@@ -33,6 +35,17 @@ fn gathered_by_tags(cases: [Case]) -> List<Case> {
 
 // Returns the setup steps that every case begins with.
 fn shared_setup(cases: [Case]) -> List<Step> {
+  claim every case in cases { result.is_prefix_of(case.steps) }
+  claim every step in result { step.phase == :setup }
+
+  // It stops only at a step that's some case's last, isn't setup, or differs between two cases.
+  spec next = result.size
+  claim cases.size < 2 or any case in cases {
+    case.steps.size <= next + 1
+      or case.steps[next].phase != :setup
+      or (next < cases[0].steps.size and case.steps[next] != cases[0].steps[next])
+  }
+
   if cases.size < 2 { return [] }
   var size = 0
   while cases.all(case => can_share(case, size, cases[0])) { size += 1 }
