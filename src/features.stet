@@ -1,36 +1,47 @@
 // Folds test cases into a feature, and expands a feature back into its cases.
 
 import ./cases { Case, Step }
-import ./outlines { Outline, structure }
+import ./grouping
+import ./outlines { Outline }
 
 pub type Feature {
   pub readonly title: Text,
   pub readonly background: List<Step>,
   pub readonly outlines: List<Outline>,
 }
+  claim every outline in @outlines { outline.follows(@background) }
 
 pub fn fold(title: Str, cases: [Case]) -> Feature {
   claim every case in cases { result.background.is_prefix_of(case.steps) }
+  claim is_permutation(result.originals(), cases)
 
   background = shared_setup(cases)
-  rests = cases.map(case => Case { ..case, steps: copy case.steps[background.size..] })
-  groups = rests.group_by(structure)
-  Feature {
-    title,
-    background,
-    outlines: groups.map((_, group) => Outline.of(gathered_by_tags(group))),
+  groups = grouping.by_structure(cases)
+  var outlines = List<Outline>()
+  for group in groups {
+    invariant every at, outline in outlines {
+      outline.follows(background) and is_permutation(outline.originals, groups[at])
+    }
+
+    outlines.push(Outline.of(grouping.gathered_by_tags(group), background))
   }
+
+  spec parts = outlines.map(outline => outline.originals)
+  proof permutation_flat_map(parts, groups, part => part)
+  proof flat_map_same(parts, part => part, outlines, outline => outline.originals)
+  proof permutation_transitive(parts.flat_map(part => part), groups.flat_map(group => group), cases)
+  Feature { title, background, outlines }
 }
 
 // Returns the cases that were folded, in the order in which the file has them.
 pub fn Feature.expand(self) -> List<Case> {
-  rests = @outlines.flat_map(outline => outline.expand())
-  rests.map(case => Case { ..case, steps: @background + case.steps })
+  claim result == @originals()
+
+  @outlines.flat_map(outline => outline.expand(@background))
 }
 
-// Brings together the cases that have the same tags, so that they can share a table.
-fn gathered_by_tags(cases: [Case]) -> List<Case> {
-  cases.group_by(case => case.tags).values().flat_map(group => group)
+pub spec fn Feature.originals(self) -> List<Case> {
+  @outlines.flat_map(outline => outline.originals)
 }
 
 // Returns the setup steps that every case begins with.

@@ -19,7 +19,8 @@ pub fn feature_text(feature: Feature) -> Text {
     if outline.has_varying_values() {
       add_outline(edit out, outline, feature.background)
     } else {
-      for case in outline.expand() { add_plain_scenario(edit out, case) }
+      // The background is left out, since it has been written already.
+      for case in outline.expand([]) { add_plain_scenario(edit out, case) }
     }
   }
 
@@ -62,8 +63,8 @@ fn add_outline(edit out: Text, outline: Outline, background: [Step]) {
 // The headings are chosen against whole sentences, since a value and the text beside it can spell
 // a placeholder between them. Some tools also fill placeholders in tags and in the background.
 fn column_headings(outline: Outline, background: [Step]) -> Map<Column, Text> {
-  var texts = background.map(step => step.sentence())
-  for case in outline.expand() {
+  var texts = List<Text>()
+  for case in outline.expand(background) {
     texts.push(case.name)
     texts.extend(case.tags)
     texts.append(case.steps.map(step => step.sentence()))

@@ -2,6 +2,7 @@
 // varies.
 
 import ./cases { Case, Phase, Step }
+import ./grouping { have_same_structure }
 import ./patterns { Pattern, SlotName }
 
 // The values that one slot takes, with a cell for each row.
@@ -21,28 +22,47 @@ pub type Outline {
   pub readonly tags: List<Text>,
   pub readonly steps: List<Template>,
   pub readonly row_tags: List<List<Text>>,
+  // The cases that were folded. The code doesn't keep them.
+  pub readonly originals: ProofOnly<List<Case>>,
 }
+  claim @row_tags.size == @originals.size
+  claim every row, case in @originals {
+    @name_start.is_prefix_of(case.name) and @name_end.gives(row, case.name[@name_start.size..])
+  }
+  claim every row, case in @originals { case.tags == @tags + @row_tags[row] }
+  claim every row, case in @originals {
+    case.steps.size >= @steps.size and every at, step in @steps {
+      step.gives(row, case.steps[case.steps.size - @steps.size + at])
+    }
+  }
 
-// Cases that have the same structure differ only in their values, names and tags.
-pub fn structure(case: Case) -> List<(Phase, Pattern)> {
-  case.steps.map(step => (step.phase, step.pattern))
-}
+// Folds one or more cases that have the same structure, and leaves out their background.
+pub fn Outline.of(cases: [Case], background: [Step]) -> Outline {
+  proved require cases.size > 0, every case in cases { have_same_structure(case, cases[0]) }
+  proved require every case in cases { background.is_prefix_of(case.steps) }
+  claim result.originals == cases and result.follows(background)
 
-// Folds one or more cases that have the same structure.
-pub fn Outline.of(cases: [Case]) -> Outline {
   name_start = shared_words(cases)
   tags = shared_tags(cases)
   Outline {
     name_start,
     name_end: argument("case", cases.map(case => copy case.name[name_start.size..])),
     tags,
-    steps: List.filled_by(cases[0].steps.size, at => template(cases, at)),
+    steps: List.filled_by(
+      cases[0].steps.size - background.size,
+      at => template(cases, background.size + at),
+    ),
     row_tags: cases.map(case => copy case.tags[tags.size..]),
+    originals: proof_only(cases),
   }
 }
 
 // Returns the case that each row stands for.
-pub fn Outline.expand(self) -> List<Case> { List.filled_by(@row_tags.size, row => @case_at(row)) }
+pub fn Outline.expand(self, background: [Step]) -> List<Case> {
+  claim if @follows(background) { result == @originals }
+
+  List.filled_by(@row_tags.size, row => @case_at(row, background))
+}
 
 // Whether the cases differ in any value. They may still differ in their names and tags.
 pub fn Outline.has_varying_values(self) -> Bool {
@@ -65,6 +85,8 @@ pub fn Outline.columns(self) -> List<Column> {
 
 // Returns the whole words that every name begins with, and the space after them.
 fn shared_words(cases: [Case]) -> Str {
+  claim every case in cases { result.is_prefix_of(case.name) }
+
   var shared = cases[0].name[..]
   for case in cases { shared = shared.common_prefix(case.name) }
   last_space = shared.bytes.find_last(' ') else return ""
@@ -73,6 +95,8 @@ fn shared_words(cases: [Case]) -> Str {
 
 // Returns the tags that every case begins with. Taking others would change the order of a case's.
 fn shared_tags(cases: [Case]) -> List<Text> {
+  claim every case in cases { result.is_prefix_of(case.tags) }
+
   first = cases[0].tags
   var size = 0
   while size < first.size and cases.all(case => case.tags.get(size) == first[size]) { size += 1 }
@@ -80,6 +104,10 @@ fn shared_tags(cases: [Case]) -> List<Text> {
 }
 
 fn template(cases: [Case], at: Size) -> Template {
+  proved require cases.size > 0, at < cases[0].steps.size
+  proved require every case in cases { have_same_structure(case, cases[0]) }
+  claim every row, case in cases { result.gives(row, case.steps[at]) }
+
   Step { phase, pattern, .. } = cases[0].steps[at]
   arguments = List.filled_by(pattern.slots.size, slot => {
     argument(pattern.slots[slot], cases.map(case => case.steps[at].values[slot]))
@@ -89,6 +117,8 @@ fn template(cases: [Case], at: Size) -> Template {
 }
 
 fn argument(slot: SlotName, take cells: List<Text>) -> Argument {
+  claim every row, cell in old cells { result.gives(row, cell) }
+
   if cells.all(cell => cell == cells[0]) {
     :fixed(cells[0])
   } else {
@@ -96,15 +126,22 @@ fn argument(slot: SlotName, take cells: List<Text>) -> Argument {
   }
 }
 
-fn Outline.case_at(self, row: Size) -> Case {
+fn Outline.case_at(self, row: Size, background: [Step]) -> Case {
+  require row < @row_tags.size
+  claim if @follows(background) { result == @originals[row] }
+
   Case {
     name: @name_start + @name_end.at(row),
     tags: @tags + @row_tags[row],
-    steps: @steps.map(step => step.at(row)),
+    steps: background + @steps.map(step => step.at(row)),
   }
 }
 
 fn Template.at(self, row: Size) -> Step {
+  claim every step: Step {
+    if @gives(row, step) { result == step }
+  }
+
   Step { phase: @phase, pattern: @pattern, values: @arguments.map(argument => argument.at(row)) }
 }
 
@@ -112,5 +149,27 @@ fn Argument.at(self, row: Size) -> Text {
   match self {
     :fixed(value) => value
     :varying(column) => column.cells[row]
+  }
+}
+
+// Whether these are the steps that each case has before the outline's own.
+pub spec fn Outline.follows(self, background: [Step]) -> Bool {
+  every case in @originals {
+    background.is_prefix_of(case.steps) and case.steps.size == background.size + @steps.size
+  }
+}
+
+// Whether the template stands for this step in that row.
+spec fn Template.gives(self, row: Int, step: Step) -> Bool {
+  @phase == step.phase
+    and @pattern == step.pattern
+    and @arguments.size == step.values.size
+    and every slot, value in step.values { @arguments[slot].gives(row, value) }
+}
+
+spec fn Argument.gives(self, row: Int, value: [u8]) -> Bool {
+  match self {
+    :fixed(text) => text == value
+    :varying(column) => 0 <= row < column.cells.size and column.cells[row] == value
   }
 }

@@ -1,0 +1,63 @@
+// Sorts cases into groups. The groups are in the order of their first cases, and each keeps its
+// cases in order.
+
+import ./cases { Case, Phase }
+import ./patterns { Pattern }
+
+// Whether two cases differ only in their values, names and tags.
+pub spec fn have_same_structure(a: Case, b: Case) -> Bool {
+  a.steps.size == b.steps.size and every at, step in a.steps {
+    step.phase == b.steps[at].phase and step.pattern == b.steps[at].pattern
+  }
+}
+
+pub fn by_structure(cases: [Case]) -> List<List<Case>> {
+  claim is_permutation(result.flat_map(group => group), cases)
+  claim every group in result {
+    group.size > 0 and every case in group { have_same_structure(case, group[0]) }
+  }
+
+  claim every i, group in result {
+    every earlier in result[..i] { not have_same_structure(group[0], earlier[0]) }
+  }
+
+  groups = cases.group_by(structure)
+  proof groups_keep_all(cases, structure, groups)
+  groups.values()
+}
+
+// Brings together the cases that have the same tags, so that they can share a table.
+pub fn gathered_by_tags(cases: [Case]) -> List<Case> {
+  claim is_permutation(result, cases)
+
+  groups = cases.group_by(case => case.tags)
+  proof groups_keep_all(cases, case => case.tags, groups)
+  groups.values().flat_map(group => group)
+}
+
+fn structure(case: Case) -> List<(Phase, Pattern)> {
+  claim result.size == case.steps.size
+  claim every at, step in case.steps { result[at] == (step.phase, step.pattern) }
+
+  case.steps.map(step => (step.phase, step.pattern))
+}
+
+proof fn groups_keep_all<K: Key>(cases: [Case], key: fn(Case) -> K, groups: Map<K, List<Case>>) {
+  require every case in cases { groups.has(key(case)) }
+  require every name, group in groups { identical(group, cases.filter(case => key(case) == name)) }
+  claim is_permutation(groups.values().flat_map(group => group), cases)
+
+  spec joined = groups.values().flat_map(group => group)
+  prove every wanted in joined + cases { joined.count_of(wanted) == cases.count_of(wanted) } by {
+    count_is_sum(joined, wanted)
+    count_is_sum(cases, wanted)
+    sum_by_groups(cases, key, groups, case => Int(identical(case, wanted)))
+    sum_by_pieces(joined, groups.values(), case => Int(identical(case, wanted)))
+    prove groups.values().sum(group => group.sum(case => Int(identical(case, wanted))))
+      == groups.entry_list().sum(entry => entry.value.sum(case => Int(identical(case, wanted))))
+  }
+}
+
+proof fn count_is_sum(cases: [Case], wanted: Case) {
+  claim cases.count_of(wanted) == cases.sum(case => Int(identical(case, wanted)))
+}
