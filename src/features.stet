@@ -15,6 +15,15 @@ pub fn fold(title: Str, cases: [Case]) -> Feature {
   claim every case in cases { result.background.is_prefix_of(case.steps) }
   claim is_permutation(result.originals(), cases)
 
+  // Cases that differ only in values are never in two outlines.
+  claim every later in 0..result.outlines.size {
+    every earlier in 0..later {
+      every a in result.outlines[later].originals {
+        every b in result.outlines[earlier].originals { not grouping.have_same_structure(a, b) }
+      }
+    }
+  }
+
   background = shared_setup(cases)
   groups = grouping.by_structure(cases)
   var outlines = List<Outline>()
@@ -24,6 +33,12 @@ pub fn fold(title: Str, cases: [Case]) -> Feature {
     }
 
     outlines.push(Outline.of(grouping.gathered_by_tags(group), background))
+  }
+
+  prove every at, outline in outlines {
+    every case in outline.originals { grouping.have_same_structure(case, groups[at][0]) }
+  } by {
+    permutation_has_same_items(outline.originals, groups[at])
   }
 
   spec parts = outlines.map(outline => outline.originals)

@@ -17,8 +17,10 @@ pub fn by_structure(cases: [Case]) -> List<List<Case>> {
     group.size > 0 and every case in group { have_same_structure(case, group[0]) }
   }
 
-  claim every i, group in result {
-    every earlier in result[..i] { not have_same_structure(group[0], earlier[0]) }
+  claim every later in 0..result.size {
+    every earlier in 0..later {
+      not have_same_structure(result[later][0], result[earlier][0])
+    }
   }
 
   groups = cases.group_by(structure)

@@ -6,8 +6,27 @@
 // Returns a different heading for each name, none of which appears between < and > in the texts.
 // A heading is the name itself if that's free, and is otherwise numbered, as in "amount 2".
 pub fn choose(names: [Text], texts: [Text]) -> List<Text> {
-  var taken = bracketed_words(texts), last_numbers = Map<Text, Int>(), headings = List<Text>()
+  claim result.size == names.size
+  claim every i, heading in result { not result[..i].has(heading) }
+  claim every heading in result {
+    every text in texts { not has_bracketed(text, heading) }
+  }
+
+  var taken = Set<Text>()
+  for at, text in texts {
+    invariant all_bracketed_in(texts[..at], taken)
+
+    add_bracketed_words(edit taken, text)
+  }
+
+  var last_numbers = Map<Text, Int>(), headings = List<Text>()
   for name in names {
+    invariant all_bracketed_in(texts, taken)
+    invariant every i, heading in headings { taken.has(heading) and not headings[..i].has(heading) }
+    invariant every heading in headings {
+      every text in texts { not has_bracketed(text, heading) }
+    }
+
     edit number = last_numbers.get_or_insert(name, 1)
     var heading = copy name
     while taken.has(heading) {
@@ -22,19 +41,58 @@ pub fn choose(names: [Text], texts: [Text]) -> List<Text> {
   headings
 }
 
-// Returns all that could be mistaken for a placeholder, without its brackets.
-fn bracketed_words(texts: [Text]) -> Set<Text> {
-  var words = Set<Text>()
-  for text in texts {
-    var start: Size? = none
-    for at, byte in text.bytes {
-      if byte == '<' {
-        start = at + 1
-      } else if byte == '>' and start.take() is some(first) {
-        words.add(text[first..at])
-      }
-    }
+// Adds all that could be mistaken for a placeholder in the text, without its brackets.
+fn add_bracketed_words(edit words: Set<Text>, text: Str) {
+  claim every word in old words { words.has(word) }
+  claim every word: Text {
+    if has_bracketed(text, word) { words.has(word) }
   }
 
-  words
+  var start: Size? = none
+  for at, byte in text.bytes {
+    invariant every word in old words { words.has(word) }
+    invariant every word: Text {
+      every close in 0..at {
+        if is_bracketed_at(text, word, close) { words.has(word) }
+      }
+    }
+
+    invariant every open in 0..at {
+      if text[open] == '<' and has_no_brackets(text, open + 1, at) { start == some(open + 1) }
+    }
+
+    if byte == '<' {
+      start = at + 1
+    } else if byte == '>' and start.take() is some(first) {
+      words.add(text[first..at])
+    }
+  }
+}
+
+spec fn all_bracketed_in(texts: [Text], words: Set<Text>) -> Bool {
+  every text in texts {
+    every word: Text {
+      if has_bracketed(text, word) { words.has(word) }
+    }
+  }
+}
+
+// Whether the text has <word> in it. A word with an angle bracket of its own doesn't count, since
+// no slot's name has one.
+spec fn has_bracketed(text: [u8], word: [u8]) -> Bool {
+  any close in 0..text.size { is_bracketed_at(text, word, close) }
+}
+
+spec fn is_bracketed_at(text: [u8], word: [u8], close: Int) -> Bool {
+  start = close - word.size
+  1 <= start
+    and close < text.size
+    and text[start - 1] == '<'
+    and text[close] == '>'
+    and text[start..close] == word
+    and has_no_brackets(text, start, close)
+}
+
+spec fn has_no_brackets(text: [u8], start: Int, end: Int) -> Bool {
+  every at in start..end { text.get(at) is not some('<' | '>') }
 }

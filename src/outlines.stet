@@ -6,7 +6,9 @@ import ./grouping { have_same_structure }
 import ./patterns { Pattern, SlotName }
 
 // The values that one slot takes, with a cell for each row.
-pub data Column { slot: SlotName, cells: List<Text> }
+pub type Column { pub readonly slot: SlotName, pub readonly cells: List<Text> }
+  // No column has the same value in every row.
+  claim any cell in @cells { cell != @cells[0] }
 
 pub type Argument = fixed(Text) | varying(Column)
 
