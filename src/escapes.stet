@@ -8,6 +8,8 @@ import unicode
 
 // Escapes what follows a keyword on its line: a title, a name or a step's sentence.
 pub fn line(text: Str) -> Text {
+  claim is_one_line(result)
+
   var out = ""
   for (at, c) in unicode.char_indices(text) {
     looks_like_escape = text[at..].starts_with(`\u{`)
@@ -23,6 +25,8 @@ pub fn line(text: Str) -> Text {
 
 // Escapes a table's cell, with Gherkin's own escapes where it has them.
 pub fn cell(text: Str) -> Text {
+  claim is_one_line(result) and cell_state(result) == :ready
+
   var out = ""
   for (at, c) in unicode.char_indices(text) {
     match c {
@@ -39,6 +43,8 @@ pub fn cell(text: Str) -> Text {
 
 // Escapes the name of a tag, which a space would end and an @ would split.
 pub fn tag(text: Str) -> Text {
+  claim is_one_line(result) and not result.has(' ') and not result.has('@')
+
   var out = ""
   for c in text.chars {
     if c is '@' | '\\' or c.is_space() or is_hidden(c) {
@@ -64,3 +70,20 @@ fn is_trimmed(text: Str, at: Int, c: Char) -> Bool {
 }
 
 fn add_code_point(edit out: Text, c: Char) { out.add("\\u\{{Int(c).hex(1)}}") }
+
+spec fn is_one_line(text: [u8]) -> Bool {
+  every byte in text { byte != '\n' and byte != '\r' }
+}
+
+type CellState = ready | after_backslash | divided
+
+// Where Gherkin's reader of a cell is after these bytes. If it's ready, it has met no divider, and
+// will take the next | for one.
+spec fn cell_state(text: [u8]) -> CellState {
+  last = text.last() else return :ready
+  match cell_state(text[..text.size - 1]) {
+    :ready => if last == '|' { :divided } else if last == '\\' { :after_backslash } else { :ready }
+    :after_backslash => :ready
+    :divided => :divided
+  }
+}
