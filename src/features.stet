@@ -28,6 +28,7 @@ pub fn fold(title: Str, cases: [Case]) -> Feature {
   groups = grouping.by_structure(cases)
   var outlines = List<Outline>()
   for group in groups {
+    // Each outline stands for the cases of one group.
     invariant every at, outline in outlines {
       outline.follows(background) and is_permutation(outline.originals, groups[at])
     }
@@ -37,14 +38,12 @@ pub fn fold(title: Str, cases: [Case]) -> Feature {
 
   prove every at, outline in outlines {
     every case in outline.originals { grouping.have_same_structure(case, groups[at][0]) }
-  } by {
-    permutation_has_same_items(outline.originals, groups[at])
   }
 
+  // Reordering each group only reorders the whole.
   spec parts = outlines.map(outline => outline.originals)
   proof permutation_flat_map(parts, groups, part => part)
   proof flat_map_same(parts, part => part, outlines, outline => outline.originals)
-  proof permutation_transitive(parts.flat_map(part => part), groups.flat_map(group => group), cases)
   Feature { title, background, outlines }
 }
 

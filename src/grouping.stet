@@ -50,6 +50,8 @@ proof fn groups_keep_all<K: Key>(cases: [Case], key: fn(Case) -> K, groups: Map<
   claim is_permutation(groups.values().flat_map(group => group), cases)
 
   spec joined = groups.values().flat_map(group => group)
+
+  // A count is a sum, and a sum can be added up group by group.
   prove every wanted in joined + cases { joined.count_of(wanted) == cases.count_of(wanted) } by {
     count_is_sum(joined, wanted)
     count_is_sum(cases, wanted)

@@ -23,9 +23,6 @@ pub fn choose(names: [Text], texts: [Text]) -> List<Text> {
   for name in names {
     invariant all_bracketed_in(texts, taken)
     invariant every i, heading in headings { taken.has(heading) and not headings[..i].has(heading) }
-    invariant every heading in headings {
-      every text in texts { not has_bracketed(text, heading) }
-    }
 
     edit number = last_numbers.get_or_insert(name, 1)
     var heading = copy name
@@ -50,13 +47,7 @@ fn add_bracketed_words(edit words: Set<Text>, text: Str) {
 
   var start: Size? = none
   for at, byte in text.bytes {
-    invariant every word in old words { words.has(word) }
-    invariant every word: Text {
-      every close in 0..at {
-        if is_bracketed_at(text, word, close) { words.has(word) }
-      }
-    }
-
+    // A < that no other bracket has followed yet is the one that `start` comes after.
     invariant every open in 0..at {
       if text[open] == '<' and has_no_brackets(text, open + 1, at) { start == some(open + 1) }
     }
