@@ -80,3 +80,19 @@ test "the words that every name begins with are the outline's title" {
   expect text.contains("  Scenario Outline: {title}\n")
   expect text.lines().last()?.split('|').get(1)?.trim() == last_cell
 }
+
+test "a heading also keeps clear of the background, the tags and the names" {
+  place = each("background", "tag", "name")
+  cases = ["1", "2"].map(amount => {
+    Case {
+      name: if place == "name" { "<a>" } else { "Paying" },
+      tags: [if place == "tag" { "<a>" } else { "cards" }],
+      steps: [
+        given(if place == "background" { "<a>" } else { "a card" }),
+        when(`I pay {a}`, [amount]),
+      ],
+    }
+  })
+
+  expect scenarios.write("", cases).contains("When I pay <a 2>\n")
+}
