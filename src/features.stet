@@ -13,6 +13,8 @@ pub type Feature {
 
 pub fn fold(title: Str, cases: [Case]) -> Feature {
   claim every case in cases { result.background.is_prefix_of(case.steps) }
+  claim every step in result.background { step.phase == :setup }
+  claim sharing_stops_at(result.background.size, cases)
   claim is_permutation(result.originals(), cases)
 
   // Cases that differ only in values are never in two outlines.
@@ -62,14 +64,7 @@ pub spec fn Feature.originals(self) -> List<Case> {
 fn shared_setup(cases: [Case]) -> List<Step> {
   claim every case in cases { result.is_prefix_of(case.steps) }
   claim every step in result { step.phase == :setup }
-
-  // It stops only at a step that's some case's last, isn't setup, or differs between two cases.
-  spec next = result.size
-  claim cases.size < 2 or any case in cases {
-    case.steps.size <= next + 1
-      or case.steps[next].phase != :setup
-      or (next < cases[0].steps.size and case.steps[next] != cases[0].steps[next])
-  }
+  claim sharing_stops_at(result.size, cases)
 
   if cases.size < 2 { return [] }
   var size = 0
@@ -80,4 +75,13 @@ fn shared_setup(cases: [Case]) -> List<Step> {
 // A case keeps its last step, since Gherkin skips the background of a scenario that has none.
 fn can_share(case: Case, at: Size, first: Case) -> Bool {
   at < case.steps.size - 1 and case.steps[at].phase == :setup and case.steps[at] == first.steps[at]
+}
+
+// Sharing stops only at a step that's some case's last, isn't setup, or differs between two cases.
+spec fn sharing_stops_at(next: Size, cases: [Case]) -> Bool {
+  cases.size < 2 or any case in cases {
+    case.steps.size <= next + 1
+      or case.steps[next].phase != :setup
+      or (next < cases[0].steps.size and case.steps[next] != cases[0].steps[next])
+  }
 }
