@@ -96,3 +96,11 @@ test "a heading also keeps clear of the background, the tags and the names" {
 
   expect scenarios.write("", cases).contains("When I pay <a 2>\n")
 }
+
+test "any number of cases that differ only in values are one table" {
+  count = each(2, 9, 12, 21, 100, 257, 1025)
+  values = List.filled_by(count, n => n.zero_pad(4))
+  expect lines_for(`I add {size}`, values.map(value => [value]))
+    == ["Scenario Outline: A", "When I add <size>", "Examples:", "| size |"]
+      + values.map(value => "| {value} |")
+}

@@ -6,7 +6,16 @@ import unicode
 // A case as the reader of a file sees it. Each step is "Given", "When" or "Then", and a sentence.
 pub data ReadCase { name: Text, tags: List<Text>, steps: List<(Text, Text)> }
 
-pub data ReadFeature { title: Text, cases: List<ReadCase> }
+// A scenario's cases, and its tables' headings and rows, of which a plain scenario has none.
+pub data ReadScenario {
+  cases: List<ReadCase>,
+  headings: List<Text> = [],
+  rows: List<List<Text>> = [],
+}
+
+pub data ReadFeature { title: Text, background: List<(Text, Text)>, scenarios: List<ReadScenario> }
+
+pub fn ReadFeature.cases(self) -> List<ReadCase> { @scenarios.flat_map(scenario => scenario.cases) }
 
 pub fn read_feature(text: Str) -> ReadFeature {
   var lines = text.split_in(line_breaks).map(line => Text.from_chars(trim(line).char_list()))
@@ -17,43 +26,47 @@ pub fn read_feature(text: Str) -> ReadFeature {
   has_background = read_line(edit lines, "Background:") is not none
   background = if has_background { read_steps(edit lines) } else { [] }
 
-  var cases = List<ReadCase>()
+  var scenarios = List<ReadScenario>()
   while not lines.is_empty() {
     tags = read_tags(edit lines)
+    var scenario = ReadScenario { cases: [] }
     if read_heading(edit lines, "Scenario:") is some(name) {
-      cases.push(ReadCase { name, tags, steps: read_steps(edit lines) })
+      scenario.cases.push(ReadCase { name, tags, steps: read_steps(edit lines) })
     } else {
       name = read_heading(edit lines, "Scenario Outline:") else panic("a scenario has no heading")
       outline = ReadCase { name, tags, steps: read_steps(edit lines) }
       expect has_examples_next(lines)
-      while has_examples_next(lines) { cases.append(read_examples(edit lines, outline)) }
+      while has_examples_next(lines) { read_examples(edit lines, outline, edit scenario) }
     }
+
+    for edit case in scenario.cases {
+      if not case.steps.is_empty() { case.steps = background + case.steps }
+    }
+
+    scenarios.push(scenario)
   }
 
-  for edit case in cases {
-    if not case.steps.is_empty() { case.steps = background + case.steps }
-  }
-
-  ReadFeature { title, cases }
+  ReadFeature { title, background, scenarios }
 }
 
 fn has_examples_next(lines: [Text]) -> Bool {
   lines.last_where(line => not line.starts_with("@")) == "Examples:"
 }
 
-fn read_examples(edit lines: List<Text>, outline: ReadCase) -> List<ReadCase> {
+fn read_examples(edit lines: List<Text>, outline: ReadCase, edit scenario: ReadScenario) {
   tags = outline.tags + read_tags(edit lines)
   expect read_line(edit lines, "Examples:") == ""
   headings = read_row(edit lines) else panic("a table has no headings")
+  expect scenario.rows.is_empty() or headings == scenario.headings
+  scenario.headings = headings
 
-  var cases = List<ReadCase>()
   while read_row(edit lines) is some(cells) {
     expect cells.size == headings.size
+    name = substitute(outline.name, headings, cells)
     steps = outline.steps.map(((keyword, text)) => (keyword, substitute(text, headings, cells)))
-    cases.push(ReadCase { name: substitute(outline.name, headings, cells), tags, steps })
+    scenario.cases.push(ReadCase { name, tags, steps })
+    scenario.rows.push(cells)
   }
-
-  cases
 }
 
 // Like Cucumber, this fills in one column after another, so it looks for placeholders in values

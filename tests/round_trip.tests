@@ -1,13 +1,14 @@
 import scenarios { Case, Step }
+import unicode
 import ./reader { ReadCase, read_feature }
-import ./samples { sample_cases }
+import ./samples { Scale, sample_cases }
 
 test "reading the file gives back every case" (title: Text, extra: List<Text>) {
   for _ in 0..10 {
     cases = sample_cases(extra)
     feature = read_feature(scenarios.write(title, cases))
     expect feature.title == title
-    expect is_reordering(feature.cases, cases.map(as_read))
+    expect is_reordering(feature.cases(), cases.map(as_read))
   }
 }
 
@@ -16,7 +17,79 @@ test "expanding gives back every case, in the file's order" (extra: List<Text>) 
     cases = sample_cases(extra)
     feature = scenarios.fold("Samples", cases)
     expect is_reordering(feature.expand(), cases)
-    expect feature.expand().map(as_read) == read_feature(feature.text()).cases
+    expect feature.expand().map(as_read) == read_feature(feature.text()).cases()
+  }
+}
+
+test "a file of any size has the scenarios that a plain model gives" (extra: List<Text>) {
+  set_time_limit(120s)
+  for scale in Scale.all {
+    cases = sample_cases(extra, scale)
+    feature = read_feature(scenarios.write("Samples", cases))
+    expect feature.background == model_background(cases).map(as_read_step)
+    expect feature.scenarios.map(scenario => scenario.cases)
+      == model_scenarios(cases).map(group => group.map(as_read))
+
+    for scenario in feature.scenarios {
+      expect scenario.rows.is_empty() == (scenario.cases.size == 1)
+      for column, _ in scenario.headings {
+        expect scenario.rows.any(row => row[column] != scenario.rows[0][column])
+      }
+    }
+  }
+}
+
+test "all of an outline's tables line up, at any size" (extra: List<Text>) {
+  set_time_limit(120s)
+  text = scenarios.write("Samples", sample_cases(extra, each(Scale.all)))
+  for scenario in text.split_text("\n  Scenario") {
+    widths = scenario.lines().filter(line => line.trim().starts_with("|")).map(cell_widths)
+    expect widths.all(row => row == widths[0])
+  }
+}
+
+// Returns the width on a screen of what comes before, between and after a row's dividers.
+fn cell_widths(line: Str) -> List<Int> {
+  masked = line.replace(`\\`, "..").replace(`\|`, "..")
+  masked.split('|').map(piece => unicode.display_width(piece))
+}
+
+fn model_background(cases: [Case]) -> List<Step> {
+  if cases.size < 2 { return [] }
+  var steps = cases[0].steps
+  while not steps.is_empty() and not cases.all(case => can_begin_with(case, steps)) {
+    _ = steps.pop()
+  }
+
+  steps
+}
+
+fn can_begin_with(case: Case, steps: [Step]) -> Bool {
+  steps.size < case.steps.size
+    and case.steps[..steps.size] == steps
+    and steps.all(step => step.phase == :setup)
+}
+
+// Returns the cases of each scenario, in the file's order.
+fn model_scenarios(cases: [Case]) -> List<List<Case>> {
+  var found = List<List<Case>>()
+  for at, case in cases {
+    if cases[..at].any(earlier => is_like(earlier, case)) { continue }
+    alike = cases.filter(other => is_like(other, case))
+    group = alike.sorted_by(member => alike.find_where(other => other.tags == member.tags) else 0)
+    if group.any(other => other.steps != case.steps) {
+      found.push(group)
+    } else {
+      for member in group { found.push([member]) }
+    }
+  }
+
+  found
+}
+
+fn is_like(a: Case, b: Case) -> Bool {
+  a.steps.size == b.steps.size and every at, step in a.steps {
+    step.phase == b.steps[at].phase and step.pattern == b.steps[at].pattern
   }
 }
 

@@ -42,29 +42,41 @@ const slots: List<Text> = [`{a}`, `{a}`, `{b}`, `{a 2}`, `{case}`, `{}`]
 // A pattern, and how many values it takes.
 data Phrase { phase: Phase, pattern: Text, slot_count: Int }
 
+// The most that a sample has of each thing. `steps` limits the opening steps and the rest apart.
+pub table Scale | cases: Int | steps: Int | slots: Int | tags: Int {
+  small         | 8          | 3          | 2          | 2
+  long          | 150        | 3          | 2          | 2
+  wide          | 5          | 30         | 8          | 30
+}
+
 // `extra` is any other text that they may use.
-pub fn sample_cases(extra: [Text]) -> List<Case> {
+pub fn sample_cases(extra: [Text], scale: Scale = :small) -> List<Case> {
   texts = List.filled_by(1 + Sim.below(4), _ => sample_text()) + copy extra.first_items(2)
-  phrases = List.filled_by(1 + Sim.below(3), _ => sample_phrase())
-  opening = List.filled_by(Sim.below(3), _ => sample_step(pick(phrases), texts))
-  shapes = List.filled_by(1 + Sim.below(3), _ => List.filled_by(Sim.below(4), _ => pick(phrases)))
+  phrases = List.filled_by(1 + Sim.below(3), _ => sample_phrase(scale))
+  opening = List.filled_by(up_to(scale.steps), _ => sample_step(pick(phrases), texts))
+  shapes = List.filled_by(1 + Sim.below(3), _ => {
+    List.filled_by(up_to(scale.steps), _ => pick(phrases))
+  })
+
   tags = List.filled_by(2, _ => sample_text())
 
-  List.filled_by(Sim.below(9), _ => {
+  List.filled_by(up_to(scale.cases), _ => {
     Case {
       name: pick(texts) + pick(texts),
-      tags: List.filled_by(Sim.below(3), _ => pick(tags)),
+      tags: List.filled_by(up_to(scale.tags), _ => pick(tags)),
       steps: opening + pick(shapes).map(phrase => sample_step(phrase, texts)),
     }
   })
 }
 
+fn up_to(most: Int) -> Int { Sim.below(most + 1) }
+
 fn sample_text() -> Text { List.filled_by(Sim.below(4), _ => pick(fragments)).join("") }
 
 fn sample_literal() -> Text { sample_text().replace(`{`, `{{`).replace(`}`, `}}`) }
 
-fn sample_phrase() -> Phrase {
-  slot_count = Sim.below(3)
+fn sample_phrase(scale: Scale) -> Phrase {
+  slot_count = up_to(scale.slots)
   var pattern = sample_literal()
   for _ in 0..slot_count { pattern.add(pick(slots) + sample_literal()) }
   Phrase { phase: pick<Phase>([:setup, :setup, :action, :outcome]), pattern, slot_count }
