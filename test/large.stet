@@ -1,5 +1,5 @@
 // Writes features that are very large in each direction, where work that's quadratic would take
-// hours, and checks their sizes and their last lines.
+// hours, and checks every line of them.
 
 import scenarios { Case, given, then, when }
 
@@ -18,6 +18,30 @@ fn many_rows() -> List<Case> {
   })
 }
 
+fn many_rows_text() -> Text {
+  var text = """
+
+      Background:
+        Given a shop
+
+      @shop
+      Scenario Outline: Sale <case>
+        Given <stock> hats
+        When <who> buys 1
+        Then <left> are left
+
+    """
+
+  for day in 0..10 {
+    text.add("\n    @day{day}\n    Examples:\n      | case  | stock  | who     | left  |\n")
+    for n in day..size by 10 {
+      text.add("      | {padded(n, 5)} | {padded(n + 1, 6)} | buyer {n % 7} | {padded(n, 5)} |\n")
+    }
+  }
+
+  text
+}
+
 fn many_outlines() -> List<Case> {
   List.filled_by(size, n => Case {
     name: "Sale",
@@ -25,8 +49,27 @@ fn many_outlines() -> List<Case> {
   })
 }
 
+fn many_outlines_text() -> Text {
+  var text = ""
+  for n in 0..size by 2 {
+    text.add("\n  Scenario Outline: Sale\n    When shop {n / 2} sells <n>\n\n    Examples:\n")
+    text.add("      | {"n".pad_end("{n}".size)} |\n      | {n} |\n      | {n + 1} |\n")
+  }
+
+  text
+}
+
 fn many_tags() -> List<Case> {
   List.filled_by(size, n => Case { name: "Sale", tags: ["t{n}"], steps: [when(`{n}`, ["{n}"])] })
+}
+
+fn many_tags_text() -> Text {
+  var text = "\n  Scenario Outline: Sale\n    When <n>\n"
+  for n in 0..size {
+    text.add("\n    @t{n}\n    Examples:\n      | n     |\n      | {padded(n, 5)} |\n")
+  }
+
+  text
 }
 
 fn many_columns() -> List<Case> {
@@ -36,27 +79,49 @@ fn many_columns() -> List<Case> {
   })
 }
 
+fn many_columns_text() -> Text {
+  var background = "    Given shelf 0\n", steps = "    When <n>\n"
+  var headings = "| n |", first = "| 0 |", second = "| 1 |"
+  for n in 1..size {
+    heading = "n {n + 1}"
+    background.add("    And shelf {n}\n")
+    steps.add("    And <{heading}>\n")
+    headings.add(" {heading} |")
+    first.add(" {padded(n, heading.size)} |")
+    second.add(" {padded(n + 1, heading.size)} |")
+  }
+
+  table = "    Examples:\n      {headings}\n      {first}\n      {second}\n"
+  "\n  Background:\n{background}\n  Scenario Outline: Sale\n{steps}\n{table}"
+}
+
 fn long_values() -> List<Case> {
   ["<", "|"].map(c => Case { name: "Sale", steps: [when(`{text}`, [c.repeat(size * 50)])] })
 }
 
-fn check(name: Str, cases: [Case], line_count: Int, ending: Str) {
+fn long_values_text() -> Text {
+  cells: List<Text> = ["text", "<".repeat(size * 50), `\|`.repeat(size * 50)]
+  rows = cells.map(cell => "      | {cell.pad_end(size * 100)} |\n")
+  "\n  Scenario Outline: Sale\n    When <text>\n\n    Examples:\n{rows.join("")}"
+}
+
+fn padded(n: Int, width: Int) -> Text { "{n}".pad_end(width) }
+
+// `body` is all that should follow the feature's own line.
+fn check(name: Str, cases: [Case], body: Str) {
   started = Clock.monotonic()
   text = scenarios.write(name, cases)
   Console.print("{name}: {text.size.with_commas()} bytes in {Clock.monotonic() - started}")
-  if text.count("\n") != line_count { panic("{name} has {text.count("\n")} lines") }
-  if not text.ends_with(ending) { panic("{name} ends with {text.last_bytes(80)}") }
+  expected = "Feature: {name}\n{body}"
+  if text != expected {
+    panic("{name} differs after {text.common_prefix(expected).last_bytes(200)}")
+  }
 }
 
 fn main() {
-  check("rows", many_rows(), 10 + 10 * 4 + size, "| 99999 | 100000 | buyer 4 | 99999 |\n")
-  check("outlines", many_outlines(), 1 + size / 2 * 8, "| 99998 |\n      | 99999 |\n")
-  check(
-    "tags",
-    many_tags(),
-    4 + size * 5,
-    "@t99999\n    Examples:\n      | n     |\n      | 99999 |\n",
-  )
-  check("columns", many_columns(), 10 + size * 2, "| 99999   | 100000   |\n")
-  check("values", long_values(), 9, `\|\| |` + "\n")
+  check("rows", many_rows(), many_rows_text())
+  check("outlines", many_outlines(), many_outlines_text())
+  check("tags", many_tags(), many_tags_text())
+  check("columns", many_columns(), many_columns_text())
+  check("values", long_values(), long_values_text())
 }
