@@ -2,6 +2,9 @@
 
 pub module
 
+// This covers every call that a user can make, and all of std that it reaches.
+must not panic
+
 import ./src/cases
 import ./src/features
 import ./src/layout
@@ -36,7 +39,11 @@ pub fn then(pattern: Str, take values: List<Text> = []) -> Step fails InvalidSte
 
 // Returns the text of a feature file that has these cases. Any text can be a title, a name, a tag
 // or a value.
-pub fn write(title: Str, test_cases: [Case]) -> Text { fold(title, test_cases).text() }
+pub fn write(title: Str, test_cases: [Case]) -> Text {
+  claim terminates
+
+  fold(title, test_cases).text()
+}
 
 // A feature whose shared setup and tables have been worked out.
 pub type Feature { folded: features.Feature }

@@ -34,6 +34,8 @@ pub InvalidStep is Shown {
 // Makes a step with one value for each of the pattern's slots, in order.
 pub fn Step.new(phase: Phase, pattern: Str, take values: List<Text> = []) -> Step
     fails InvalidStep {
+  claim terminates
+
   parsed = Pattern.parse(pattern) catch problem {
     fail InvalidStep { pattern, problem: :bad_pattern(problem) }
   }

@@ -65,7 +65,7 @@ pub const nothing = `\u{}`
 pub fn is_hidden(c: Char) -> Bool { c.is_unsafe_to_print() or c == '\u{feff}' }
 
 // Whether the character at this position is a space at either end of the text.
-fn is_trimmed(text: Str, at: Int, c: Char) -> Bool {
+fn is_trimmed(text: Str, at: Size, c: Char) -> Bool {
   c.is_space() and (at == 0 or at + c.utf8_size() == text.size)
 }
 

@@ -67,14 +67,15 @@ fn shared_setup(cases: [Case]) -> List<Step> {
   claim sharing_stops_at(result.size, cases)
 
   if cases.size < 2 { return [] }
+  first = cases[0].steps
   var size = 0
-  while cases.all(case => can_share(case, size, cases[0])) { size += 1 }
-  copy cases[0].steps[..size]
+  while size < first.size and cases.all(case => can_share(case, size, first[size])) { size += 1 }
+  copy first[..size]
 }
 
 // A case keeps its last step, since Gherkin skips the background of a scenario that has none.
-fn can_share(case: Case, at: Size, first: Case) -> Bool {
-  at < case.steps.size - 1 and case.steps[at].phase == :setup and case.steps[at] == first.steps[at]
+fn can_share(case: Case, at: Size, step: Step) -> Bool {
+  at < case.steps.size - 1 and step.phase == :setup and case.steps[at] == step
 }
 
 // Sharing stops only at a step that's some case's last, isn't setup, or differs between two cases.

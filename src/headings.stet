@@ -23,19 +23,59 @@ pub fn choose(names: [Text], texts: [Text]) -> List<Text> {
   for name in names {
     invariant all_bracketed_in(texts, taken)
     invariant every i, heading in headings { taken.has(heading) and not headings[..i].has(heading) }
+    invariant every used, number in last_numbers { is_taken_up_to(used, number, taken) }
 
-    edit number = last_numbers.get_or_insert(name, 1)
-    var heading = copy name
-    while taken.has(heading) {
-      number += 1
-      heading = "{name} {number}"
-    }
-
+    heading = free_heading(name, taken, edit last_numbers.get_or_insert(name, 1))
     taken.add(heading)
     headings.push(heading)
   }
 
   headings
+}
+
+// `number` is the last that this name was given, so that no number is tried twice.
+fn free_heading(name: Str, taken: Set<Text>, edit number: Int) -> Text {
+  proved require is_taken_up_to(name, number, taken)
+  claim not taken.has(result)
+  claim number == old number and result == name
+    or is_taken_up_to(name, number - 1, taken) and result == "{name} {number}"
+
+  if not taken.has(name) { return name }
+
+  // There are more of these numbers than there are headings that could be taken.
+  proof numbers_run_out(name, number, taken)
+  for next in number + 1..taken.size + 3 {
+    invariant is_taken_up_to(name, next - 1, taken)
+
+    heading = "{name} {next}"
+    if not taken.has(heading) {
+      number = next
+      return heading
+    }
+  }
+
+  proof numbers_run_out(name, taken.size + 2, taken)
+  never
+}
+
+spec fn numbered(name: [u8], number: Int) -> List<u8> {
+  claim result[name.size + 1..] == signed_decimal(number)
+
+  name + " " + signed_decimal(number)
+}
+
+spec fn is_taken_up_to(name: [u8], last: Int, taken: Set<Text>) -> Bool {
+  last >= 1 and every number in 2..last + 1 {
+    any word in taken { word == numbered(name, number) }
+  }
+}
+
+// Each number that has been passed over is a different heading that's taken.
+proof fn numbers_run_out(name: [u8], last: Int, taken: Set<Text>) {
+  require is_taken_up_to(name, last, taken)
+  claim last <= taken.size + 1
+
+  pigeonhole<Int, List<u8>>(range_list(2, last + 1), number => numbered(name, number), taken.keys())
 }
 
 // Adds all that could be mistaken for a placeholder in the text, without its brackets.

@@ -35,6 +35,8 @@ fn add_plain_scenario(edit out: Text, case: Case) {
 }
 
 fn add_outline(edit out: Text, outline: Outline, background: [Step]) {
+  proved require outline.has_varying_values()
+
   heading_of = column_headings(outline, background)
   name = outline.name_start + written(outline.name_end, heading_of)
   steps = outline.steps.map(step => {
@@ -63,6 +65,12 @@ fn add_outline(edit out: Text, outline: Outline, background: [Step]) {
 // The headings are chosen against whole sentences, since a value and the text beside it can spell
 // a placeholder between them. Some tools also fill placeholders in tags and in the background.
 fn column_headings(outline: Outline, background: [Step]) -> Map<Column, Text> {
+  claim every column, _ in result { column.cells.size == outline.row_tags.size }
+  claim is_headed(outline.name_end, result)
+  claim every step in outline.steps {
+    every argument in step.arguments { is_headed(argument, result) }
+  }
+
   var texts = List<Text>()
   for case in outline.expand(background) {
     texts.push(case.name)
@@ -77,6 +85,8 @@ fn column_headings(outline: Outline, background: [Step]) -> Map<Column, Text> {
 }
 
 fn written(argument: Argument, heading_of: Map<Column, Text>) -> Text {
+  proved require is_headed(argument, heading_of)
+
   match argument {
     :fixed(value) => value
     :varying(column) => "<{heading_of[column]}>"
@@ -104,4 +114,8 @@ fn add_steps(edit out: Text, steps: [Step]) {
 
 fn visible(escaped: Str) -> Str {
   if escaped.is_empty() { escapes.nothing } else { escaped }
+}
+
+spec fn is_headed(argument: Argument, heading_of: Map<Column, Text>) -> Bool {
+  if argument is :varying(column) { heading_of.has(column) } else { true }
 }

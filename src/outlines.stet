@@ -27,7 +27,11 @@ pub type Outline {
   // The cases that were folded. The code doesn't keep them.
   pub readonly originals: ProofOnly<List<Case>>,
 }
-  claim @row_tags.size == @originals.size
+  claim @row_tags.size == @originals.size > 0
+  claim @name_end.has_rows(@row_tags.size)
+  claim every step in @steps {
+    every argument in step.arguments { argument.has_rows(@row_tags.size) }
+  }
   claim every row, case in @originals {
     @name_start.is_prefix_of(case.name) and @name_end.gives(row, case.name[@name_start.size..])
   }
@@ -74,10 +78,26 @@ pub fn Outline.has_varying_values(self) -> Bool {
 // Returns the columns in the order in which they're used. Slots that have the same name, and the
 // same value in every row, share a column.
 pub fn Outline.columns(self) -> List<Column> {
+  claim every column in result { column.cells.size == @row_tags.size }
+  claim @name_end.is_among(result)
+  claim every step in @steps {
+    every argument in step.arguments { argument.is_among(result) }
+  }
+
   var columns = Set<Column>()
   if @name_end is :varying(column) { columns.add(column) }
-  for step in @steps {
-    for argument in step.arguments {
+  for at, step in @steps {
+    invariant every column in columns { column.cells.size == @row_tags.size }
+    invariant @name_end.is_in(columns) and every done in @steps[..at] {
+      every argument in done.arguments { argument.is_in(columns) }
+    }
+
+    spec before = columns
+    for slot, argument in step.arguments {
+      invariant every column in columns { column.cells.size == @row_tags.size }
+      invariant every column in before { columns.has(column) }
+      invariant every done in step.arguments[..slot] { done.is_in(columns) }
+
       if argument is :varying(column) { columns.add(column) }
     }
   }
@@ -87,6 +107,7 @@ pub fn Outline.columns(self) -> List<Column> {
 
 // Returns the whole words that every name begins with, and the space after them.
 fn shared_words(cases: [Case]) -> Str {
+  proved require cases.size > 0
   claim every case in cases { result.is_prefix_of(case.name) }
 
   var shared = cases[0].name[..]
@@ -97,6 +118,7 @@ fn shared_words(cases: [Case]) -> Str {
 
 // Returns the tags that every case begins with. Taking others would change the order of a case's.
 fn shared_tags(cases: [Case]) -> List<Text> {
+  proved require cases.size > 0
   claim every case in cases { result.is_prefix_of(case.tags) }
 
   first = cases[0].tags
@@ -109,6 +131,7 @@ fn template(cases: [Case], at: Size) -> Template {
   proved require cases.size > 0, at < cases[0].steps.size
   proved require every case in cases { have_same_structure(case, cases[0]) }
   claim every row, case in cases { result.gives(row, case.steps[at]) }
+  claim every argument in result.arguments { argument.has_rows(cases.size) }
 
   Step { phase, pattern, .. } = cases[0].steps[at]
   arguments = List.filled_by(pattern.slots.size, slot => {
@@ -119,7 +142,9 @@ fn template(cases: [Case], at: Size) -> Template {
 }
 
 fn argument(slot: SlotName, take cells: List<Text>) -> Argument {
+  proved require cells.size > 0
   claim every row, cell in old cells { result.gives(row, cell) }
+  claim result.has_rows(old cells.size)
 
   if cells.all(cell => cell == cells[0]) {
     :fixed(cells[0])
@@ -140,6 +165,7 @@ fn Outline.case_at(self, row: Size, background: [Step]) -> Case {
 }
 
 fn Template.at(self, row: Size) -> Step {
+  proved require every argument in @arguments { argument.has_row(row) }
   claim every step: Step {
     if @gives(row, step) { result == step }
   }
@@ -148,6 +174,8 @@ fn Template.at(self, row: Size) -> Step {
 }
 
 fn Argument.at(self, row: Size) -> Text {
+  proved require @has_row(row)
+
   match self {
     :fixed(value) => value
     :varying(column) => column.cells[row]
@@ -174,4 +202,21 @@ spec fn Argument.gives(self, row: Int, value: [u8]) -> Bool {
     :fixed(text) => text == value
     :varying(column) => 0 <= row < column.cells.size and column.cells[row] == value
   }
+}
+
+spec fn Argument.has_rows(self, count: Int) -> Bool {
+  if self is :varying(column) { column.cells.size == count } else { true }
+}
+
+spec fn Argument.has_row(self, row: Int) -> Bool {
+  if self is :varying(column) { row < column.cells.size } else { true }
+}
+
+// Whether the argument's column, if it has one, is one of these.
+pub spec fn Argument.is_among(self, columns: [Column]) -> Bool {
+  if self is :varying(column) { columns.has(column) } else { true }
+}
+
+spec fn Argument.is_in(self, columns: Set<Column>) -> Bool {
+  if self is :varying(column) { columns.has(column) } else { true }
 }

@@ -6,7 +6,8 @@ import ./escapes
 // Returns a line for each row of these columns, which all have the same size. Widths are those on
 // a screen, where a character may take none, one or two places.
 pub fn lines(columns: [List<Text>]) -> List<Text> {
-  require not columns.is_empty(), columns.all(column => column.size == columns[0].size)
+  proved require columns.size > 0, every column in columns { column.size == columns[0].size }
+  claim result.size == columns[0].size
 
   var rows = List<Text>.filled(columns[0].size, "|")
   for column in columns {
