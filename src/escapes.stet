@@ -4,20 +4,32 @@
 // character that would be lost or misread is written as its code point, such as \u{20}. All others
 // are left alone, so that ordinary text means the same to any Gherkin tool.
 
-import unicode
+part proofs/escapes
+
+import /reader/phrases { is_blank, is_printable, read_phrase, unescaped }
+import /reader/rows { cell_state }
 
 // Escapes what follows a keyword on its line: a title, a name or a step's sentence.
 pub fn line(text: Str) -> Text {
   claim is_one_line(result)
+  claim read_phrase(result, in_cell: false) == some(text.bytes)
 
-  var out = ""
-  for (at, c) in unicode.char_indices(text) {
-    looks_like_escape = text[at..].starts_with(`\u{`)
+  var out = "", at: Size = 0
+  for c in text.chars {
+    invariant at <= text.size and _rest == text.bytes[at..] and is_one_line(out)
+    invariant spells(out, text, at, in_cell: false) and not could_begin_escape(out, _rest)
+
+    spec before = out
+    looks_like_escape = text.bytes[at..].starts_with(`\u{`)
     if looks_like_escape or is_hidden(c) or is_trimmed(text, at, c) {
       add_code_point(edit out, c)
     } else {
       out.push_char(c)
+      proof plain_char(c, in_cell: false)
     }
+
+    proof spells_more(before, out.bytes[before.size..], text, at, c, in_cell: false)
+    at += c.utf8_size()
   }
 
   out
@@ -26,16 +38,30 @@ pub fn line(text: Str) -> Text {
 // Escapes a table's cell, with Gherkin's own escapes where it has them.
 pub fn cell(text: Str) -> Text {
   claim is_one_line(result) and cell_state(result) == :ready
+  claim read_phrase(result, in_cell: true) == some(text.bytes)
 
-  var out = ""
-  for (at, c) in unicode.char_indices(text) {
+  var out = "", at: Size = 0
+  for c in text.chars {
+    invariant at <= text.size and _rest == text.bytes[at..]
+    invariant is_one_line(out) and cell_state(out) == :ready
+    invariant spells(out, text, at, in_cell: true)
+
+    spec before = out
     match c {
       '|' => out.add(`\|`)
       '\\' => out.add(`\\`)
       '\n' => out.add(`\n`)
       _ if is_hidden(c) or is_trimmed(text, at, c) => add_code_point(edit out, c)
-      else => out.push_char(c)
+      else => {
+        out.push_char(c)
+        proof plain_char(c, in_cell: true)
+      }
     }
+
+    proof cell_escapes()
+    proof rows.cell_state_join(before, out.bytes[before.size..])
+    proof spells_more(before, out.bytes[before.size..], text, at, c, in_cell: true)
+    at += c.utf8_size()
   }
 
   out
@@ -44,14 +70,28 @@ pub fn cell(text: Str) -> Text {
 // Escapes the name of a tag, which a space would end and an @ would split.
 pub fn tag(text: Str) -> Text {
   claim is_one_line(result) and not result.has(' ') and not result.has('@')
+  claim read_phrase(result, in_cell: false) == some(text.bytes)
+  claim every code in utf8_chars(result) { not is_blank(code) }
 
   var out = ""
+  spec var at = 0
   for c in text.chars {
+    invariant 0 <= at <= text.size and _rest == text.bytes[at..]
+    invariant is_one_line(out) and not out.has(' ') and not out.has('@')
+    invariant spells(out, text, at, in_cell: false) and not could_begin_escape(out, _rest)
+    invariant every code in utf8_chars(out) { not is_blank(code) }
+
+    spec before = out
     if c is '@' | '\\' or c.is_space() or is_hidden(c) {
       add_code_point(edit out, c)
     } else {
       out.push_char(c)
+      proof plain_char(c, in_cell: false)
     }
+
+    proof spells_more(before, out.bytes[before.size..], text, at, c, in_cell: false)
+    proof utf8_chars_join(before, out.bytes[before.size..])
+    spec at += c.utf8_size()
   }
 
   out
@@ -69,21 +109,14 @@ fn is_trimmed(text: Str, at: Size, c: Char) -> Bool {
   c.is_space() and (at == 0 or at + c.utf8_size() == text.size)
 }
 
-fn add_code_point(edit out: Text, c: Char) { out.add("\\u\{{Int(c).hex(1)}}") }
+fn add_code_point(edit out: Text, c: Char) {
+  claim (old out).is_prefix_of(out) and is_escape_of(out.bytes[old out.size..], c)
+
+  digits = Int(c).hex(1)
+  proof code_point_escape(digits, c)
+  out.add("\\u\{{digits}}")
+}
 
 spec fn is_one_line(text: [u8]) -> Bool {
   every byte in text { byte != '\n' and byte != '\r' }
-}
-
-type CellState = ready | after_backslash | divided
-
-// Where Gherkin's reader of a cell is after these bytes. If it's ready, it has met no divider, and
-// will take the next | for one.
-spec fn cell_state(text: [u8]) -> CellState {
-  last = text.last() else return :ready
-  match cell_state(text[..text.size - 1]) {
-    :ready => if last == '|' { :divided } else if last == '\\' { :after_backslash } else { :ready }
-    :after_backslash => :ready
-    :divided => :divided
-  }
 }

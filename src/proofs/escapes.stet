@@ -1,0 +1,142 @@
+// Why escaped text reads back. Each character is written as a piece that reads back by itself, and
+// joining two pieces never makes an escape out of their ends.
+
+part of escapes
+
+// Whether `written` reads back as the first `at` bytes of the text, and no trimming would change
+// it.
+spec fn spells(written: [u8], text: [u8], at: Int, in_cell: Bool) -> Bool {
+  codes = utf8_chars(written)
+  0 <= at <= text.size
+    and is_printable(written)
+    and unescaped(written, in_cell) == some(text[..at])
+    and (codes.size == 0) == (at == 0)
+    and (at == 0 or not is_blank(codes[0]))
+    and (at == 0 or at < text.size or not is_blank(codes[codes.size - 1]))
+}
+
+// Whether an escape would begin in `a` and go on in `b`.
+spec fn could_begin_escape(a: [u8], b: [u8]) -> Bool {
+  (a.size >= 1 and b.size >= 2 and a[a.size - 1] == '\\' and b[0] == 'u' and b[1] == '{')
+    or (a.size >= 2
+      and b.size >= 1
+      and a[a.size - 2] == '\\'
+      and a[a.size - 1] == 'u'
+      and b[0] == '{')
+}
+
+spec fn is_piece_for(piece: [u8], c: Char, in_cell: Bool) -> Bool {
+  is_printable(piece)
+    and utf8_chars(piece).size > 0
+    and unescaped(piece, in_cell) == some(utf8_of(Int(c)))
+    and (not in_cell or cell_state(piece) == :ready)
+}
+
+spec fn has_no_blank(piece: [u8]) -> Bool {
+  every code in utf8_chars(piece) { not is_blank(code) }
+}
+
+spec fn is_escape_of(piece: [u8], c: Char) -> Bool {
+  is_piece_for(piece, c, true)
+    and is_piece_for(piece, c, false)
+    and has_no_blank(piece)
+    and piece.size >= 4
+    and piece[0] == '\\'
+    and piece[1] == 'u'
+    and piece[piece.size - 1] == '}'
+    and every at in 1..piece.size { is_graphic(piece[at]) and piece[at] is not '\\' | '|' | '@' }
+}
+
+spec fn is_graphic(byte: u8) -> Bool { ' ' < byte < 127 }
+
+proof fn spells_more(written: [u8], piece: [u8], text: [u8], at: Int, c: Char, in_cell: Bool) {
+  spec end = at + utf8_of(Int(c)).size
+
+  require spells(written, text, at, in_cell), end <= text.size and text[at..end] == utf8_of(Int(c))
+  require is_piece_for(piece, c, in_cell), in_cell or not could_begin_escape(written, piece)
+  require has_no_blank(piece) or (0 < at and end < text.size)
+
+  claim spells(written + piece, text, end, in_cell)
+
+  utf8_join(written, piece)
+  utf8_chars_join(written, piece)
+  unescaped_join(written, piece, text[..at], utf8_of(Int(c)), in_cell)
+}
+
+proof fn unescaped_join(a: [u8], b: [u8], read_a: [u8], read_b: [u8], in_cell: Bool) {
+  require unescaped(a, in_cell) == some(read_a), unescaped(b, in_cell) == some(read_b)
+  require in_cell or not could_begin_escape(a, b)
+  decreases a.size
+  claim unescaped(a + b, in_cell) == some(read_a + read_b)
+
+  if a.size > 0 {
+    size = if phrases.begins_code_point(a) {
+      a.find_or_end('}') + 1
+    } else if in_cell and a[0] == '\\' {
+      2
+    } else {
+      1
+    }
+
+    prove phrases.begins_code_point(a + b) == phrases.begins_code_point(a)
+    prove if phrases.begins_code_point(a) {
+      (a + b).find_or_end('}') == size - 1 and (a + b)[3..size - 1] == a[3..size - 1]
+    }
+
+    prove size <= a.size and (a + b)[size..] == a[size..] + b
+    if unescaped(a[size..], in_cell) is some(rest) {
+      unescaped_join(a[size..], b, rest, read_b, in_cell)
+    }
+  }
+}
+
+proof fn unescaped_plain(written: [u8], in_cell: Bool) {
+  require not written.has('\\')
+  decreases written.size
+  claim unescaped(written, in_cell) == some(written)
+
+  if written.size > 0 { unescaped_plain(written[1..], in_cell) }
+}
+
+proof fn plain_char(c: Char, in_cell: Bool) {
+  require not phrases.is_unprintable(Int(c)), not (in_cell and c is '\\' | '|')
+  claim is_piece_for(utf8_of(Int(c)), c, in_cell) and utf8_chars(utf8_of(Int(c))) == [Int(c)]
+
+  utf8_one(Int(c))
+  if in_cell { rows.cell_state_plain(utf8_of(Int(c))) }
+  if c != '\\' { unescaped_plain(utf8_of(Int(c)), in_cell) }
+}
+
+proof fn graphic_text(written: [u8]) {
+  require every byte in written { is_graphic(byte) }
+  decreases written.size
+  claim is_printable(written) and has_no_blank(written) and utf8_chars(written).size == written.size
+
+  utf8_ascii(written)
+  if written.size > 0 { graphic_text(written[1..]) }
+}
+
+proof fn cell_escapes() {
+  claim is_piece_for(`\|`, '|', true) and has_no_blank(`\|`)
+  claim is_piece_for(`\\`, '\\', true) and has_no_blank(`\\`)
+  claim is_piece_for(`\n`, '\n', true) and has_no_blank(`\n`)
+
+  graphic_text(`\|`)
+  graphic_text(`\\`)
+  graphic_text(`\n`)
+}
+
+proof fn code_point_escape(digits: [u8], c: Char) {
+  spec piece = `\u{` + digits + `}`
+
+  require digits.size > 0, digits.parse_digits(16) == some(Int(c))
+  require every digit in digits { digit is '0'..='9' | 'a'..='f' }
+
+  claim is_escape_of(piece, c)
+
+  graphic_text(piece)
+  rows.cell_state_plain(piece[2..])
+  rows.cell_state_join(piece[..2], piece[2..])
+  prove piece.find_or_end('}') == piece.size - 1 and piece[3..piece.size - 1] == digits
+  prove phrases.code_point(digits) == some(utf8_of(Int(c)))
+}
