@@ -60,3 +60,13 @@ pub spec fn is_blank(code: Int) -> Bool {
   code is 9..=13 | 0x20 | 0x85 | 0xa0 | 0x1680 | 0x2000..=0x200a | 0x2028 | 0x2029
     or code is 0x202f | 0x205f | 0x3000
 }
+
+pub proof fn ends_are_not_spaces(written: [u8]) {
+  require is_printable(written), has_firm_ends(written)
+  claim written.size == 0 or (written[0] > ' ' and written[written.size - 1] > ' ')
+
+  if written.size > 0 {
+    utf8_rest(written)
+    if written[written.size - 1] < 128 { utf8_chars_cut(written, written.size - 1) }
+  }
+}
