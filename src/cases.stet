@@ -1,6 +1,6 @@
 // The test cases that a caller supplies.
 
-import ./patterns { Pattern, PatternProblem }
+import ./patterns { Pattern, PatternProblem, interleaved }
 
 pub table Phase | keyword: Str {
   setup         | "Given"
@@ -49,4 +49,10 @@ pub fn Step.new(phase: Phase, pattern: Str, take values: List<Text> = []) -> Ste
 }
 
 // Returns the pattern with the values in its slots.
-pub fn Step.sentence(self) -> Text { @pattern.fill(@values) }
+pub fn Step.sentence(self) -> Text {
+  claim result == @wording()
+
+  @pattern.fill(@values)
+}
+
+pub spec fn Step.wording(self) -> List<u8> { interleaved(@pattern.literals, @values) }

@@ -3,13 +3,16 @@
 // Gherkin replaces <heading> wherever it appears, even in a value that it has just filled in, and
 // has no escape for it. So literal text is left as it is, and the headings keep out of its way.
 
+import /reader/placeholders { has_no_bracket, mentions, placeholder }
+
 // Returns a different heading for each name, none of which appears between < and > in the texts.
 // A heading is the name itself if that's free, and is otherwise numbered, as in "amount 2".
 pub fn choose(names: [Text], texts: [Text]) -> List<Text> {
+  proved require every name in names { has_no_bracket(name) }
   claim result.size == names.size
   claim every i, heading in result { not result[..i].has(heading) }
   claim every heading in result {
-    every text in texts { not has_bracketed(text, heading) }
+    has_no_bracket(heading) and every text in texts { not mentions(text, heading) }
   }
 
   var taken = Set<Text>()
@@ -23,9 +26,18 @@ pub fn choose(names: [Text], texts: [Text]) -> List<Text> {
   for name in names {
     invariant all_bracketed_in(texts, taken)
     invariant every i, heading in headings { taken.has(heading) and not headings[..i].has(heading) }
+    invariant every heading in headings {
+      has_no_bracket(heading) and every text in texts { not mentions(text, heading) }
+    }
+
     invariant every used, number in last_numbers { is_taken_up_to(used, number, taken) }
 
     heading = free_heading(name, taken, edit last_numbers.get_or_insert(name, 1))
+    prove has_no_bracket(heading)
+    prove every text in texts { not mentions(text, heading) } by {
+      mention_is_bracketed(text, heading)
+    }
+
     taken.add(heading)
     headings.push(heading)
   }
@@ -105,6 +117,17 @@ spec fn all_bracketed_in(texts: [Text], words: Set<Text>) -> Bool {
     every word: Text {
       if has_bracketed(text, word) { words.has(word) }
     }
+  }
+}
+
+proof fn mention_is_bracketed(text: [u8], word: [u8]) {
+  require has_no_bracket(word), not has_bracketed(text, word)
+  claim not mentions(text, word)
+
+  prove every at in 0..text.size { not appears_at(text, placeholder(word), at) } by {
+    prove not is_bracketed_at(text, word, at + word.size + 1)
+    prove text[at..at + word.size + 2] == placeholder(word)
+    prove text[at + 1..at + word.size + 1] == word
   }
 }
 

@@ -1,10 +1,12 @@
 // Lays a feature out as the text of a Gherkin file.
 
+import /reader/placeholders { has_no_bracket, mentions }
 import ./cases { Case, Phase, Step }
 import ./escapes
 import ./features { Feature }
 import ./headings
 import ./outlines { Argument, Column, Outline }
+import ./patterns
 import ./tables
 
 pub fn feature_text(feature: Feature) -> Text {
@@ -35,7 +37,7 @@ fn add_plain_scenario(edit out: Text, case: Case) {
 }
 
 fn add_outline(edit out: Text, outline: Outline, background: [Step]) {
-  proved require outline.has_varying_values()
+  proved require outline.follows(background), outline.has_varying_values()
 
   heading_of = column_headings(outline, background)
   name = outline.name_start + written(outline.name_end, heading_of)
@@ -65,23 +67,33 @@ fn add_outline(edit out: Text, outline: Outline, background: [Step]) {
 // The headings are chosen against whole sentences, since a value and the text beside it can spell
 // a placeholder between them. Some tools also fill placeholders in tags and in the background.
 fn column_headings(outline: Outline, background: [Step]) -> Map<Column, Text> {
-  claim every column, _ in result { column.cells.size == outline.row_tags.size }
-  claim is_headed(outline.name_end, result)
-  claim every step in outline.steps {
-    every argument in step.arguments { is_headed(argument, result) }
-  }
-
-  var texts = List<Text>()
-  for case in outline.expand(background) {
-    texts.push(case.name)
-    texts.extend(case.tags)
-    texts.append(case.steps.map(step => step.sentence()))
-  }
+  proved require outline.follows(background)
+  claim are_headings_for(result, outline)
 
   columns = outline.columns()
-  names = columns.map(column => if column.slot.is_empty() { "value" } else { copy column.slot })
-  chosen = headings.choose(names, texts)
+  texts = outline.expand(background).flat_map(texts_of)
+  chosen = headings.choose(columns.map(column_name), texts)
+  prove every heading in chosen {
+    every case in outline.originals { is_clear_of(case, heading) }
+  }
+
   Map.of_pairs(List.filled_by(columns.size, at => (columns[at], chosen[at])))
+}
+
+fn column_name(column: Column) -> Text {
+  claim has_no_bracket(result)
+
+  proof patterns.name_has_no_bracket(column.slot)
+  if column.slot.is_empty() { "value" } else { column.slot }
+}
+
+fn texts_of(case: Case) -> List<Text> {
+  claim result.has(case.name) and every tag in case.tags { result.has(tag) }
+  claim every step in case.steps {
+    any text in result { text == step.wording() }
+  }
+
+  [case.name] + case.tags + case.steps.map(step => step.sentence())
 }
 
 fn written(argument: Argument, heading_of: Map<Column, Text>) -> Text {
@@ -118,4 +130,26 @@ fn visible(escaped: Str) -> Str {
 
 spec fn is_headed(argument: Argument, heading_of: Map<Column, Text>) -> Bool {
   if argument is :varying(column) { heading_of.has(column) } else { true }
+}
+
+// Whether each of the outline's columns has a heading of its own, which no literal text mentions.
+spec fn are_headings_for(heading_of: Map<Column, Text>, outline: Outline) -> Bool {
+  is_headed(outline.name_end, heading_of)
+    and (every step in outline.steps {
+      every argument in step.arguments { is_headed(argument, heading_of) }
+    })
+    and every column, heading in heading_of {
+      column.cells.size == outline.row_tags.size
+        and has_no_bracket(heading)
+        and (every other, its_heading in heading_of { other == column or its_heading != heading })
+        and every case in outline.originals { is_clear_of(case, heading) }
+    }
+}
+
+spec fn is_clear_of(case: Case, heading: [u8]) -> Bool {
+  opaque
+
+  not mentions(case.name, heading)
+    and (every tag in case.tags { not mentions(tag, heading) })
+    and every step in case.steps { not mentions(step.wording(), heading) }
 }

@@ -1,6 +1,7 @@
 // Phrase patterns, such as "a balance of {balance}", in which each pair of braces is a slot for a
 // value.
 
+import /reader/placeholders { has_no_bracket }
 import ./escapes
 
 // A slot's name can head a column, so it can't hold anything that would need an escape there, or
@@ -57,14 +58,35 @@ pub fn Pattern.parse(source: Str) -> Pattern fails PatternProblem {
 // Returns the sentence that has these values in the slots.
 pub fn Pattern.fill(self, values: [Text]) -> Text {
   require values.size == @slots.size
+  claim result == interleaved(@literals, values)
 
   var sentence = copy @literals[0]
   for slot, value in values {
+    invariant sentence == interleaved(@literals, values[..slot])
+
     sentence.add(value)
     sentence.add(@literals[slot + 1])
   }
 
   sentence
+}
+
+// The first literal, and then each value followed by the next literal.
+pub spec fn interleaved(literals: [[u8]], values: [[u8]]) -> List<u8> {
+  require values.size < literals.size
+
+  last = values.last() else return literals[0]
+  interleaved(literals, values[..values.size - 1]) + last + literals[values.size]
+}
+
+pub proof fn name_has_no_bracket(name: SlotName) {
+  claim has_no_bracket(name)
+
+  prove every code in utf8_chars(name) { code is not '<' | '>' }
+  prove every at in 0..name.size { name[at] is not '<' | '>' } by {
+    utf8_chars_cut(name, at)
+    prove utf8_chars(name)[utf8_chars(name.bytes[..at]).size] == name[at]
+  }
 }
 
 fn is_name_char(c: Char) -> Bool {
