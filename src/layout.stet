@@ -1,12 +1,15 @@
 // Lays a feature out as the text of a Gherkin file.
 
-import /reader/placeholders { has_no_bracket, mentions }
+part proofs/outline_text
+
+import /reader/placeholders { filled_in, has_no_bracket, mentions }
 import ./cases { Case, Phase, Step }
 import ./escapes
 import ./features { Feature }
+import ./filling
 import ./headings
-import ./outlines { Argument, Column, Outline }
-import ./patterns
+import ./outlines { Argument, Column, Outline, Template }
+import ./patterns { interleaved }
 import ./tables
 
 pub fn feature_text(feature: Feature) -> Text {
@@ -40,11 +43,8 @@ fn add_outline(edit out: Text, outline: Outline, background: [Step]) {
   proved require outline.follows(background), outline.has_varying_values()
 
   heading_of = column_headings(outline, background)
-  name = outline.name_start + written(outline.name_end, heading_of)
-  steps = outline.steps.map(step => {
-    values = step.arguments.map(argument => written(argument, heading_of))
-    Step { phase: step.phase, pattern: step.pattern, values }
-  })
+  name = shown_name(outline, heading_of)
+  steps = List.filled_by(outline.steps.size, at => shown_step(outline, at, heading_of))
 
   out.add("\n")
   add_tags(edit out, "  ", outline.tags)
@@ -96,8 +96,40 @@ fn texts_of(case: Case) -> List<Text> {
   [case.name] + case.tags + case.steps.map(step => step.sentence())
 }
 
+fn shown_name(outline: Outline, heading_of: Map<Column, Text>) -> Text {
+  proved require are_headings_for(heading_of, outline)
+  claim every row, case in outline.originals { filled_from(result, heading_of, row) == case.name }
+
+  end = written(outline.name_end, heading_of)
+  prove every row, case in outline.originals {
+    filled_from(outline.name_start.bytes + end, heading_of, row) == case.name
+  } by {
+    name_fills_back(outline, heading_of, row, end)
+  }
+
+  outline.name_start + end
+}
+
+fn shown_step(outline: Outline, at: Size, heading_of: Map<Column, Text>) -> Step {
+  proved require are_headings_for(heading_of, outline), at < outline.steps.size
+  claim every row in 0..outline.originals.size {
+    fills_back_as(result, outline.step_of(row, at), heading_of, row)
+  }
+
+  Template { phase, pattern, arguments } = outline.steps[at]
+  step = Step { phase, pattern, values: arguments.map(argument => written(argument, heading_of)) }
+  prove every row in 0..outline.originals.size {
+    fills_back_as(step, outline.step_of(row, at), heading_of, row)
+  } by {
+    step_fills_back(outline, heading_of, row, at, step)
+  }
+
+  step
+}
+
 fn written(argument: Argument, heading_of: Map<Column, Text>) -> Text {
   proved require is_headed(argument, heading_of)
+  claim shows(result, argument, heading_of)
 
   match argument {
     :fixed(value) => value
@@ -126,30 +158,4 @@ fn add_steps(edit out: Text, steps: [Step]) {
 
 fn visible(escaped: Str) -> Str {
   if escaped.is_empty() { escapes.nothing } else { escaped }
-}
-
-spec fn is_headed(argument: Argument, heading_of: Map<Column, Text>) -> Bool {
-  if argument is :varying(column) { heading_of.has(column) } else { true }
-}
-
-// Whether each of the outline's columns has a heading of its own, which no literal text mentions.
-spec fn are_headings_for(heading_of: Map<Column, Text>, outline: Outline) -> Bool {
-  is_headed(outline.name_end, heading_of)
-    and (every step in outline.steps {
-      every argument in step.arguments { is_headed(argument, heading_of) }
-    })
-    and every column, heading in heading_of {
-      column.cells.size == outline.row_tags.size
-        and has_no_bracket(heading)
-        and (every other, its_heading in heading_of { other == column or its_heading != heading })
-        and every case in outline.originals { is_clear_of(case, heading) }
-    }
-}
-
-spec fn is_clear_of(case: Case, heading: [u8]) -> Bool {
-  opaque
-
-  not mentions(case.name, heading)
-    and (every tag in case.tags { not mentions(tag, heading) })
-    and every step in case.steps { not mentions(step.wording(), heading) }
 }

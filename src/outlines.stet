@@ -190,14 +190,14 @@ pub spec fn Outline.follows(self, background: [Step]) -> Bool {
 }
 
 // Whether the template stands for this step in that row.
-spec fn Template.gives(self, row: Int, step: Step) -> Bool {
+pub spec fn Template.gives(self, row: Int, step: Step) -> Bool {
   @phase == step.phase
     and @pattern == step.pattern
     and @arguments.size == step.values.size
     and every slot, value in step.values { @arguments[slot].gives(row, value) }
 }
 
-spec fn Argument.gives(self, row: Int, value: [u8]) -> Bool {
+pub spec fn Argument.gives(self, row: Int, value: [u8]) -> Bool {
   match self {
     :fixed(text) => text == value
     :varying(column) => 0 <= row < column.cells.size and column.cells[row] == value
@@ -219,4 +219,12 @@ pub spec fn Argument.is_among(self, columns: [Column]) -> Bool {
 
 spec fn Argument.is_in(self, columns: Set<Column>) -> Bool {
   if self is :varying(column) { columns.has(column) } else { true }
+}
+
+// The step of a row's case that the template at this position stands for.
+pub spec fn Outline.step_of(self, row: Int, at: Int) -> Step {
+  require 0 <= row < @originals.size, 0 <= at < @steps.size
+
+  steps = @originals[row].steps
+  steps[steps.size - @steps.size + at]
 }
