@@ -8,13 +8,14 @@ import ./escapes
 import ./features { Feature }
 import ./filling
 import ./headings
+import ./lines { Section }
 import ./outlines { Argument, Column, Outline, Template }
 import ./patterns { interleaved }
 import ./tables
 
 pub fn feature_text(feature: Feature) -> Text {
   var out = ""
-  add_title(edit out, "Feature", feature.title)
+  add_title(edit out, "", :feature, feature.title)
   if not feature.background.is_empty() {
     out.add("\n  Background:\n")
     add_steps(edit out, feature.background)
@@ -35,7 +36,7 @@ pub fn feature_text(feature: Feature) -> Text {
 fn add_plain_scenario(edit out: Text, case: Case) {
   out.add("\n")
   add_tags(edit out, "  ", case.tags)
-  add_title(edit out, "  Scenario", case.name)
+  add_title(edit out, "  ", :scenario, case.name)
   add_steps(edit out, case.steps)
 }
 
@@ -48,19 +49,19 @@ fn add_outline(edit out: Text, outline: Outline, background: [Step]) {
 
   out.add("\n")
   add_tags(edit out, "  ", outline.tags)
-  add_title(edit out, "  Scenario Outline", name)
+  add_title(edit out, "  ", :outline, name)
   add_steps(edit out, steps)
 
   // Only a whole table can have tags, so a row whose tags differ starts another.
-  lines = tables.lines(heading_of.map((column, heading) => [heading] + column.cells))
+  rows = tables.lines(heading_of.map((column, heading) => [heading] + column.cells))
   for row, tags in outline.row_tags {
     if row == 0 or tags != outline.row_tags[row - 1] {
       out.add("\n")
       add_tags(edit out, "    ", tags)
-      out.add("    Examples:\n      {lines[0]}\n")
+      out.add("    Examples:\n      {rows[0]}\n")
     }
 
-    out.add("      {lines[row + 1]}\n")
+    out.add("      {rows[row + 1]}\n")
   }
 }
 
@@ -137,25 +138,20 @@ fn written(argument: Argument, heading_of: Map<Column, Text>) -> Text {
   }
 }
 
-fn add_title(edit out: Text, keyword: Str, title: Str) {
-  out.add(if title.is_empty() { "{keyword}:\n" } else { "{keyword}: {escapes.line(title)}\n" })
+fn add_title(edit out: Text, indent: Str, section: Section, title: Str) {
+  out.add("{indent}{lines.title_line(section, title)}\n")
 }
 
 fn add_tags(edit out: Text, indent: Str, tags: [Text]) {
   if tags.is_empty() { return }
-  words = tags.map(tag => "@{visible(escapes.tag(tag))}")
-  out.add("{indent}{words.join(" ")}\n")
+  out.add("{indent}{lines.tags_line(tags)}\n")
 }
 
 fn add_steps(edit out: Text, steps: [Step]) {
   var previous: Phase? = none
   for step in steps {
     keyword = if previous == step.phase { "And" } else { step.phase.keyword }
-    out.add("    {keyword} {visible(escapes.line(step.sentence()))}\n")
+    out.add("    {lines.step_line(keyword, step.sentence())}\n")
     previous = step.phase
   }
-}
-
-fn visible(escaped: Str) -> Str {
-  if escaped.is_empty() { escapes.nothing } else { escaped }
 }

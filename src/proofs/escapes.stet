@@ -140,3 +140,11 @@ proof fn code_point_escape(digits: [u8], c: Char) {
   prove piece.find_or_end('}') == piece.size - 1 and piece[3..piece.size - 1] == digits
   prove phrases.code_point(digits) == some(utf8_of(Int(c)))
 }
+
+pub proof fn nothing_reads_as_empty() {
+  claim read_phrase(nothing, false) == read_phrase("", false) and has_no_blank(nothing)
+
+  graphic_text(nothing)
+  prove nothing.bytes.find_or_end('}') == 3
+  prove unescaped(nothing, false) == some([])
+}

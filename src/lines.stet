@@ -1,0 +1,79 @@
+// Writes single lines of a feature file, without their indentation.
+
+part proofs/lines
+
+import /reader/lines as reader { Line, ReadStep, read_body, read_tag }
+import /reader/phrases { is_blank, read_phrase }
+import ./escapes
+
+pub table Section | keyword: Str {
+  feature         | "Feature:"
+  scenario        | "Scenario:"
+  outline         | "Scenario Outline:"
+}
+
+pub fn title_line(section: Section, title: Str) -> Text {
+  claim reads_as(result, section.line(title))
+
+  if title.is_empty() {
+    proof title_reads_back(section, "", title)
+    return section.keyword
+  }
+
+  written = escapes.line(title)
+  proof title_reads_back(section, " " + written.bytes, title)
+  "{section.keyword} {written}"
+}
+
+pub fn step_line(keyword: Str, sentence: Str) -> Text {
+  proved require reader.is_step_keyword(keyword)
+  claim reads_as(result, :step(ReadStep { keyword, sentence }))
+
+  escaped = escapes.line(sentence)
+  written = visible(escaped)
+  proof step_reads_back(keyword, written, sentence)
+  "{keyword} {written}"
+}
+
+pub fn tags_line(tags: [Text]) -> Text {
+  proved require tags.size > 0
+  claim reads_as(result, :tags(tags))
+
+  words = tags.map(tag_word)
+  proof tags_read_back(words, tags)
+  words.join(" ")
+}
+
+fn tag_word(tag: Text) -> Text {
+  claim is_word_for(result, tag)
+
+  escaped = escapes.tag(tag)
+  written = visible(escaped)
+  prove ("@" + written.bytes)[1..] == written
+  "@{written}"
+}
+
+fn visible(escaped: Str) -> Str {
+  claim result.size > 0 and read_phrase(result, false) == read_phrase(escaped, false)
+  claim result == escaped or is_plain_word(result)
+
+  proof escapes.nothing_reads_as_empty()
+  if escaped.is_empty() { escapes.nothing } else { escaped }
+}
+
+// Whether this can follow an indentation, and is then read as that line.
+pub spec fn reads_as(body: [u8], line: Line) -> Bool {
+  is_body(body) and every indent: Size { read_body(body, indent) == line }
+}
+
+pub spec fn is_body(body: [u8]) -> Bool {
+  not body.has('\n') and (body.size == 0 or body[0] != ' ')
+}
+
+pub spec fn Section.line(self, title: [u8]) -> Line {
+  match self {
+    :feature => :feature(title)
+    :scenario => :scenario(title)
+    :outline => :outline(title)
+  }
+}
