@@ -2,20 +2,22 @@
 
 part proofs/outline_text
 
+import /reader/files { File, Reader, Scenario, reader_after }
 import /reader/placeholders { filled_in, has_no_bracket, mentions }
-import ./cases { Case, Phase, Step }
+import ./cases { Case, Step }
 import ./escapes
 import ./features { Feature }
 import ./filling
 import ./headings
-import ./lines { Section }
+import ./lines { add_blank_line, add_line, is_indent, step_line, tags_line, title_line }
 import ./outlines { Argument, Column, Outline, Template }
 import ./patterns { interleaved }
+import ./promises { as_read, steps_as_read }
 import ./tables
 
 pub fn feature_text(feature: Feature) -> Text {
   var out = ""
-  add_title(edit out, "", :feature, feature.title)
+  add_line(edit out, "", title_line(:feature, feature.title))
   if not feature.background.is_empty() {
     out.add("\n  Background:\n")
     add_steps(edit out, feature.background)
@@ -34,9 +36,15 @@ pub fn feature_text(feature: Feature) -> Text {
 }
 
 fn add_plain_scenario(edit out: Text, case: Case) {
-  out.add("\n")
+  claim if reader_after(old out).can_end() {
+    has_added(reader_after(old out), reader_after(out), [
+      Scenario { written: as_read(case), examples: [] },
+    ])
+  }
+
+  add_blank_line(edit out)
   add_tags(edit out, "  ", case.tags)
-  add_title(edit out, "  ", :scenario, case.name)
+  add_line(edit out, "  ", title_line(:scenario, case.name))
   add_steps(edit out, case.steps)
 }
 
@@ -49,7 +57,7 @@ fn add_outline(edit out: Text, outline: Outline, background: [Step]) {
 
   out.add("\n")
   add_tags(edit out, "  ", outline.tags)
-  add_title(edit out, "  ", :outline, name)
+  add_line(edit out, "  ", title_line(:outline, name))
   add_steps(edit out, steps)
 
   // Only a whole table can have tags, so a row whose tags differ starts another.
@@ -138,20 +146,36 @@ fn written(argument: Argument, heading_of: Map<Column, Text>) -> Text {
   }
 }
 
-fn add_title(edit out: Text, indent: Str, section: Section, title: Str) {
-  out.add("{indent}{lines.title_line(section, title)}\n")
-}
-
 fn add_tags(edit out: Text, indent: Str, tags: [Text]) {
-  if tags.is_empty() { return }
-  out.add("{indent}{lines.tags_line(tags)}\n")
+  spec before = reader_after(old out)
+
+  proved require is_indent(indent)
+  claim if before.place is not :start | :lost and before.next_tags.size == 0 {
+    reader_after(out) == Reader { ..before, next_tags: tags }
+  }
+
+  if not tags.is_empty() { add_line(edit out, indent, tags_line(tags)) }
 }
 
 fn add_steps(edit out: Text, steps: [Step]) {
-  var previous: Phase? = none
-  for step in steps {
-    keyword = if previous == step.phase { "And" } else { step.phase.keyword }
-    out.add("    {lines.step_line(keyword, step.sentence())}\n")
-    previous = step.phase
+  spec before = reader_after(old out)
+
+  claim if before.takes_steps() { reader_after(out) == before.with_steps(steps_as_read(steps)) }
+
+  for at, step in steps {
+    invariant if before.takes_steps() {
+      reader_after(out) == before.with_steps(steps_as_read(steps[..at]))
+    }
+
+    keyword = if at > 0 and steps[at - 1].phase == step.phase { "And" } else { step.phase.keyword }
+    add_line(edit out, "    ", step_line(keyword, step.sentence()))
+    prove steps_as_read(steps[..at + 1])
+      == steps_as_read(steps[..at]) + [promises.step_as_read(step)]
   }
+}
+
+// Whether a reader has read just these scenarios more, and could stop there.
+spec fn has_added(before: Reader, after: Reader, scenarios: [Scenario]) -> Bool {
+  after.can_end()
+    and after.file() == File { ..before.file(), scenarios: before.file().scenarios + scenarios }
 }

@@ -1,7 +1,8 @@
-// Writes single lines of a feature file, without their indentation.
+// Writes single lines of a feature file.
 
 part proofs/lines
 
+import /reader/files { reader_after }
 import /reader/lines as reader { Line, ReadStep, read_body, read_tag }
 import /reader/phrases { is_blank, read_phrase }
 import ./escapes
@@ -10,6 +11,26 @@ pub table Section | keyword: Str {
   feature         | "Feature:"
   scenario        | "Scenario:"
   outline         | "Scenario Outline:"
+}
+
+// Every line of the file is added here.
+pub fn add_line(edit out: Text, indent: Str, body: Str) {
+  spec before = reader_after(old out)
+
+  proved require is_indent(indent), is_body(body)
+  claim if before.place is not :lost {
+    reader_after(out) == before.after(read_body(body, indent.size))
+  }
+
+  proof indent_is_skipped(indent, body)
+  proof if before.place is not :lost { files.reader_goes_on(out, indent.bytes + body.bytes) }
+  out.add("{indent}{body}\n")
+}
+
+pub fn add_blank_line(edit out: Text) {
+  claim if reader_after(old out).place is not :lost { reader_after(out) == reader_after(old out) }
+
+  add_line(edit out, "", "")
 }
 
 pub fn title_line(section: Section, title: Str) -> Text {
@@ -68,6 +89,10 @@ pub spec fn reads_as(body: [u8], line: Line) -> Bool {
 
 pub spec fn is_body(body: [u8]) -> Bool {
   not body.has('\n') and (body.size == 0 or body[0] != ' ')
+}
+
+pub spec fn is_indent(text: [u8]) -> Bool {
+  every byte in text { byte == ' ' }
 }
 
 pub spec fn Section.line(self, title: [u8]) -> Line {

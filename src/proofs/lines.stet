@@ -76,3 +76,14 @@ proof fn words_split_back(words: [[u8]]) {
     parts_join(words[..last].join(" "), ' ', words[last])
   }
 }
+
+proof fn indent_is_skipped(indent: [u8], body: [u8]) {
+  spec line = indent + body
+
+  require is_indent(indent), is_body(body)
+
+  claim not line.has('\n') and reader.read_line(line) == read_body(body, indent.size)
+
+  prove (line.find_where(byte => byte != ' ') else line.size) == indent.size
+  prove line[indent.size..] == body
+}
