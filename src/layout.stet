@@ -1,8 +1,10 @@
 // Lays a feature out as the text of a Gherkin file.
 
-part proofs/outline_text
+part proofs/outline_text, proofs/examples
 
-import /reader/files { File, Reader, Scenario, reader_after }
+import /reader/files { Example, File, Reader, Scenario, reader_after }
+import /reader/lines as reader { TableLine, read_body }
+import /reader/rows { Row }
 import /reader/placeholders { filled_in, has_no_bracket, mentions }
 import ./cases { Case, Step }
 import ./escapes
@@ -50,26 +52,61 @@ fn add_plain_scenario(edit out: Text, case: Case) {
 
 fn add_outline(edit out: Text, outline: Outline, background: [Step]) {
   proved require outline.follows(background), outline.has_varying_values()
+  claim if reader_after(old out).can_end() {
+    has_added(reader_after(old out), reader_after(out), [reader_after(out).open])
+      and is_outline_of(reader_after(out).open, outline, background)
+  }
 
   heading_of = column_headings(outline, background)
   name = shown_name(outline, heading_of)
   steps = List.filled_by(outline.steps.size, at => shown_step(outline, at, heading_of))
 
-  out.add("\n")
+  spec could_end = reader_after(out).can_end()
+  add_blank_line(edit out)
   add_tags(edit out, "  ", outline.tags)
   add_line(edit out, "  ", title_line(:outline, name))
   add_steps(edit out, steps)
+  add_examples(edit out, outline, heading_of)
+  proof if could_end {
+    outline_reads_back(reader_after(out).open, outline, background, heading_of, steps)
+  }
+}
 
-  // Only a whole table can have tags, so a row whose tags differ starts another.
-  rows = tables.lines(heading_of.map((column, heading) => [heading] + column.cells))
+fn add_examples(edit out: Text, outline: Outline, heading_of: Map<Column, Text>) {
+  spec before = reader_after(old out)
+  spec is_ready =
+    before.place is :outline and before.next_tags.size == 0 and before.open.examples.size == 0
+
+  proved require are_headings_for(heading_of, outline), outline.has_varying_values()
+  claim if is_ready {
+    has_read_rows(before, reader_after(out), outline.row_tags.size, outline, heading_of)
+  }
+
+  columns = heading_of.map((column, heading) => [heading] + column.cells)
+  texts = tables.lines(columns)
+  spec widths = tables.widths_in(texts[0])
+  proof table_has_rows(texts, columns, outline, heading_of)
   for row, tags in outline.row_tags {
-    if row == 0 or tags != outline.row_tags[row - 1] {
-      out.add("\n")
-      add_tags(edit out, "    ", tags)
-      out.add("    Examples:\n      {rows[0]}\n")
+    invariant if is_ready {
+      if row == 0 {
+        reader_after(out) == before
+      } else {
+        has_read_rows(before, reader_after(out), row, outline, heading_of)
+          and reader_after(out).table_tags == outline.row_tags[row - 1]
+          and reader_after(out).place == :in_rows(table_line(headings_in(heading_of), widths))
+          and reader_after(out).open.examples[0].headings.row.widths == widths
+      }
     }
 
-    out.add("      {rows[row + 1]}\n")
+    // Only a whole table can have tags, so a row whose tags differ starts another.
+    if row == 0 or tags != outline.row_tags[row - 1] {
+      add_blank_line(edit out)
+      add_tags(edit out, "    ", tags)
+      add_line(edit out, "    ", "Examples:")
+      add_line(edit out, "      ", texts[0])
+    }
+
+    add_line(edit out, "      ", texts[row + 1])
   }
 }
 

@@ -1,0 +1,173 @@
+// Why an outline and its tables are read back as the outline's cases.
+
+part of layout
+
+spec fn is_outline_of(scenario: Scenario, outline: Outline, background: [Step]) -> Bool {
+  opaque
+
+  scenario.cases(steps_as_read(background)) == cases_as_read(outline.originals)
+    and has_sound_tables(scenario, steps_as_read(background))
+}
+
+spec fn cases_as_read(cases: [Case]) -> List<files.ReadCase> { cases.map(case => as_read(case)) }
+
+spec fn has_sound_tables(scenario: Scenario, background: [reader.ReadStep]) -> Bool {
+  promises.lines_up(scenario)
+    and promises.every_column_varies(scenario)
+    and promises.has_safe_headings(scenario, background)
+}
+
+spec fn table_line(cells: [[u8]], widths: [Int]) -> TableLine {
+  TableLine { indent: 6, row: Row { cells, widths } }
+}
+
+// Whether a reader has read the first `count` rows of the outline's tables, and nothing else.
+spec fn has_read_rows(
+  before: Reader,
+  after: Reader,
+  count: Int,
+  outline: Outline,
+  heading_of: Map<Column, Text>,
+) -> Bool {
+  after.place is :in_rows(_)
+    and after.next_tags.size == 0
+    and after.done == before.done
+    and after.open.written == before.open.written
+    and after.open.examples.size == count
+    and are_rows_of(after.open.examples, outline, heading_of)
+}
+
+spec fn are_rows_of(examples: [Example], outline: Outline, heading_of: Map<Column, Text>) -> Bool {
+  examples.size <= outline.row_tags.size and every row, example in examples {
+    widths = examples[0].headings.row.widths
+    example.tags == outline.row_tags[row]
+      and example.headings == table_line(headings_in(heading_of), widths)
+      and example.values == table_line(cells_in(heading_of, row), widths)
+  }
+}
+
+proof fn table_has_rows(
+  texts: [Text],
+  columns: [List<Text>],
+  outline: Outline,
+  heading_of: Map<Column, Text>,
+) {
+  require are_headings_for(heading_of, outline), texts.size == outline.row_tags.size + 1
+  require columns.size == heading_of.size,
+    every at, entry in heading_of.entry_list() { columns[at] == [entry.value] + entry.key.cells }
+  require every row, text in texts {
+    tables.is_row_of(text, columns, row, tables.widths_in(texts[0]))
+  }
+
+  claim every text in texts { lines.is_body(text) }
+  claim read_body(texts[0], 6)
+    == :row(table_line(headings_in(heading_of), tables.widths_in(texts[0])))
+  claim every row in 0..outline.row_tags.size {
+    read_body(texts[row + 1], 6)
+      == :row(table_line(cells_in(heading_of, row), tables.widths_in(texts[0])))
+  }
+
+  widths = tables.widths_in(texts[0])
+  row_reads_back(texts[0], columns, 0, headings_in(heading_of), widths)
+  prove every row in 0..outline.row_tags.size {
+    lines.is_body(texts[row + 1])
+      and read_body(texts[row + 1], 6) == :row(table_line(cells_in(heading_of, row), widths))
+  } by {
+    row_reads_back(texts[row + 1], columns, row + 1, cells_in(heading_of, row), widths)
+  }
+}
+
+proof fn row_reads_back(text: [u8], columns: [List<Text>], row: Int, cells: [[u8]], widths: [Int]) {
+  require tables.is_row_of(text, columns, row, widths), cells.size == columns.size
+  require every at, column in columns { 0 <= row < column.size and column[row] == cells[at] }
+  claim lines.is_body(text) and read_body(text, 6) == :row(table_line(cells, widths))
+
+  unfold tables.is_row_of(text, columns, row, widths)
+  prove rows.read_row(text) is some(read) and read.cells == cells
+}
+
+proof fn outline_reads_back(
+  scenario: Scenario,
+  outline: Outline,
+  background: [Step],
+  heading_of: Map<Column, Text>,
+  shown: [Step],
+) {
+  require outline.follows(background),
+    are_headings_for(heading_of, outline),
+    shown.size == outline.steps.size > 0
+  require scenario.examples.size == outline.row_tags.size,
+    are_rows_of(scenario.examples, outline, heading_of)
+  require scenario.written.tags == outline.tags, scenario.written.steps == steps_as_read(shown)
+  require every row, case in outline.originals {
+    filled_from(scenario.written.name, heading_of, row) == case.name
+  }
+
+  require every at, step in shown {
+    every row in 0..outline.originals.size {
+      fills_back_as(step, outline.step_of(row, at), heading_of, row)
+    }
+  }
+
+  claim is_outline_of(scenario, outline, background)
+
+  prove every row, example in scenario.examples {
+    example.case(scenario.written).following(steps_as_read(background))
+      == as_read(outline.originals[row])
+  } by {
+    case = outline.originals[row]
+    filled = example.case(scenario.written).steps
+    prove every at in 0..shown.size {
+      filled[at] == promises.step_as_read(case.steps[background.size + at])
+    } by {
+      prove fills_back_as(shown[at], outline.step_of(row, at), heading_of, row)
+    }
+
+    prove steps_as_read(background) + filled == steps_as_read(case.steps)
+  }
+
+  prove scenario.cases(steps_as_read(background)) == cases_as_read(outline.originals)
+
+  columns_vary(scenario, outline, heading_of)
+  headings_are_safe(scenario, steps_as_read(background), outline, heading_of)
+  prove promises.lines_up(scenario)
+}
+
+proof fn columns_vary(scenario: Scenario, outline: Outline, heading_of: Map<Column, Text>) {
+  require are_headings_for(heading_of, outline)
+  require scenario.examples.size == outline.row_tags.size,
+    are_rows_of(scenario.examples, outline, heading_of)
+  claim promises.every_column_varies(scenario)
+
+  prove every row, example in scenario.examples {
+    every at, cell in example.values.row.cells {
+      any other in scenario.examples { other.values.row.cells.get(at) is some(its) and its != cell }
+    }
+  } by {
+    cells = heading_of.entry_list()[at].key.cells
+    if cells.find_where(its => its != cells[row]) is some(other) {
+      prove scenario.examples[other].values.row.cells[at] == cells[other]
+    }
+  }
+}
+
+proof fn headings_are_safe(
+  scenario: Scenario,
+  background: [reader.ReadStep],
+  outline: Outline,
+  heading_of: Map<Column, Text>,
+) {
+  require are_headings_for(heading_of, outline), are_rows_of(scenario.examples, outline, heading_of)
+  require scenario.cases(background) == cases_as_read(outline.originals)
+  claim promises.has_safe_headings(scenario, background)
+
+  headings_keep_clear(outline, heading_of, 0)
+  prove every row, case in outline.originals {
+    every heading in headings_in(heading_of) {
+      not promises.is_mentioned_in(as_read(case), heading)
+    }
+  } by {
+    headings_keep_clear(outline, heading_of, row)
+    unfold is_clear_of(case, heading)
+  }
+}
