@@ -5,10 +5,12 @@ pub module
 // This covers every call that a user can make, and all of std that it reaches.
 must not panic
 
+import ./reader/files { read_file }
 import ./src/cases
 import ./src/features
 import ./src/layout
 import ./src/patterns
+import ./src/promises { cases_as_read }
 
 pub type Case = cases.Case
 pub type Step = cases.Step
@@ -42,7 +44,29 @@ pub fn then(pattern: Str, take values: List<Text> = []) -> Step fails InvalidSte
 pub fn write(title: Str, test_cases: [Case]) -> Text {
   claim terminates
 
-  fold(title, test_cases).text()
+  // The file can be read, and gives back each case as often as it was given.
+  claim read_file(result) is some(file)
+    and file.title == title
+    and is_permutation(file.cases(), cases_as_read(test_cases))
+
+  // The background is the setup that every case begins with.
+  claim if read_file(result) is some(file) { promises.has_shared_setup(file, test_cases) }
+
+  // Cases that differ only in values are one scenario.
+  claim if read_file(result) is some(file) { promises.folds_together(file, test_cases) }
+
+  // Tables line up, have only columns that vary, and have headings that no literal text mentions.
+  claim if read_file(result) is some(file) {
+    every scenario in file.scenarios { promises.has_sound_tables(scenario, file.background) }
+  }
+
+  feature = fold(title, test_cases)
+  text = feature.text()
+  proof if read_file(text) is some(file) {
+    layout.file_keeps_promises(file, feature.folded, test_cases)
+  }
+
+  text
 }
 
 // A feature whose shared setup and tables have been worked out.
@@ -55,7 +79,12 @@ pub fn fold(title: Str, test_cases: [Case]) -> Feature {
   Feature { folded: features.fold(title, test_cases) }
 }
 
-pub fn Feature.text(self) -> Text { layout.feature_text(@folded) }
+pub fn Feature.text(self) -> Text {
+  // The file has the cases that `expand` returns, in the same order.
+  claim read_file(result) is some(file) and file.cases() == cases_as_read(@folded.originals())
+
+  layout.feature_text(@folded)
+}
 
 // Expands the shared setup and the tables. That gives back the cases that were folded, in the order
 // in which the file has them.

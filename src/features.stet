@@ -10,6 +10,7 @@ pub type Feature {
   pub readonly outlines: List<Outline>,
 }
   claim every outline in @outlines { outline.follows(@background) }
+  claim @background.size == 0 or every outline in @outlines { outline.steps.size > 0 }
 
 pub fn fold(title: Str, cases: [Case]) -> Feature {
   claim every case in cases { result.background.is_prefix_of(case.steps) }
@@ -17,14 +18,10 @@ pub fn fold(title: Str, cases: [Case]) -> Feature {
   claim sharing_stops_at(result.background.size, cases)
   claim is_permutation(result.originals(), cases)
 
-  // Cases that differ only in values are never in two outlines.
-  claim every later in 0..result.outlines.size {
-    every earlier in 0..later {
-      every a in result.outlines[later].originals {
-        every b in result.outlines[earlier].originals { not grouping.have_same_structure(a, b) }
-      }
-    }
-  }
+  claim result.title == title
+  claim result.background.size == 0
+    or every case in cases { result.background.size < case.steps.size }
+  claim result.splits_no_group()
 
   background = shared_setup(cases)
   groups = grouping.by_structure(cases)
@@ -60,11 +57,23 @@ pub spec fn Feature.originals(self) -> List<Case> {
   @outlines.flat_map(outline => outline.originals)
 }
 
+// Whether cases that differ only in values are never in two outlines.
+pub spec fn Feature.splits_no_group(self) -> Bool {
+  every later in 0..@outlines.size {
+    every earlier in 0..later {
+      every a in @outlines[later].originals {
+        every b in @outlines[earlier].originals { not grouping.have_same_structure(a, b) }
+      }
+    }
+  }
+}
+
 // Returns the setup steps that every case begins with.
 fn shared_setup(cases: [Case]) -> List<Step> {
   claim every case in cases { result.is_prefix_of(case.steps) }
   claim every step in result { step.phase == :setup }
   claim sharing_stops_at(result.size, cases)
+  claim result.size == 0 or every case in cases { result.size < case.steps.size }
 
   if cases.size < 2 { return [] }
   first = cases[0].steps
@@ -79,7 +88,7 @@ fn can_share(case: Case, at: Size, step: Step) -> Bool {
 }
 
 // Sharing stops only at a step that's some case's last, isn't setup, or differs between two cases.
-spec fn sharing_stops_at(next: Size, cases: [Case]) -> Bool {
+pub spec fn sharing_stops_at(next: Size, cases: [Case]) -> Bool {
   cases.size < 2 or any case in cases {
     case.steps.size <= next + 1
       or case.steps[next].phase != :setup

@@ -1,8 +1,8 @@
 // Lays a feature out as the text of a Gherkin file.
 
-part proofs/outline_text, proofs/examples
+part proofs/outline_text, proofs/examples, proofs/file
 
-import /reader/files { Example, File, Reader, Scenario, reader_after }
+import /reader/files { Example, File, Reader, Scenario, read_file, reader_after }
 import /reader/lines as reader { TableLine, read_body }
 import /reader/rows { Row }
 import /reader/placeholders { filled_in, has_no_bracket, mentions }
@@ -10,39 +10,70 @@ import ./cases { Case, Step }
 import ./escapes
 import ./features { Feature }
 import ./filling
+import ./grouping
 import ./headings
 import ./lines { add_blank_line, add_line, is_indent, step_line, tags_line, title_line }
 import ./outlines { Argument, Column, Outline, Template }
 import ./patterns { interleaved }
-import ./promises { as_read, steps_as_read }
+import ./promises { as_read, cases_as_read, steps_as_read }
 import ./tables
 
 pub fn feature_text(feature: Feature) -> Text {
+  claim read_file(result) is some(file) and is_file_of(file, feature, feature.outlines)
+
   var out = ""
+  proof files.reader_begins()
   add_line(edit out, "", title_line(:feature, feature.title))
   if not feature.background.is_empty() {
-    out.add("\n  Background:\n")
+    add_blank_line(edit out)
+    add_line(edit out, "  ", "Background:")
     add_steps(edit out, feature.background)
   }
 
-  for outline in feature.outlines {
+  for at, outline in feature.outlines {
+    invariant reader_after(out).can_end()
+    invariant is_file_of(reader_after(out).file(), feature, feature.outlines[..at])
+
+    spec before = reader_after(out)
     if outline.has_varying_values() {
       add_outline(edit out, outline, feature.background)
+      proof file_gains_outline(
+        before.file(),
+        reader_after(out).file(),
+        feature,
+        at,
+        reader_after(out).open,
+      )
     } else {
       // The background is left out, since it has been written already.
-      for case in outline.expand([]) { add_plain_scenario(edit out, case) }
+      own_cases = outline.expand([])
+      add_plain_scenarios(edit out, own_cases)
+      proof file_gains_plain(before.file(), reader_after(out).file(), feature, at, own_cases)
     }
   }
 
   out
 }
 
-fn add_plain_scenario(edit out: Text, case: Case) {
-  claim if reader_after(old out).can_end() {
-    has_added(reader_after(old out), reader_after(out), [
-      Scenario { written: as_read(case), examples: [] },
-    ])
+fn add_plain_scenarios(edit out: Text, cases: [Case]) {
+  spec before = reader_after(old out)
+
+  claim if before.can_end() { has_added(before, reader_after(out), plain_scenarios(cases)) }
+
+  for at, case in cases {
+    invariant if before.can_end() {
+      has_added(before, reader_after(out), plain_scenarios(cases[..at]))
+    }
+
+    add_plain_scenario(edit out, case)
+    prove plain_scenarios(cases[..at + 1]) == plain_scenarios(cases[..at]) + [plain_scenario(case)]
   }
+}
+
+fn add_plain_scenario(edit out: Text, case: Case) {
+  spec before = reader_after(old out)
+
+  claim if before.can_end() { has_added(before, reader_after(out), [plain_scenario(case)]) }
 
   add_blank_line(edit out)
   add_tags(edit out, "  ", case.tags)
@@ -210,6 +241,26 @@ fn add_steps(edit out: Text, steps: [Step]) {
       == steps_as_read(steps[..at]) + [promises.step_as_read(step)]
   }
 }
+
+// Whether the file has the feature's title and background, and the cases of these outlines in
+// order.
+pub spec fn is_file_of(file: File, feature: Feature, done: [Outline]) -> Bool {
+  file.title == feature.title
+    and file.background == steps_as_read(feature.background)
+    and file.cases() == cases_as_read(done.flat_map(outline => outline.originals))
+    and (every scenario in file.scenarios { promises.has_sound_tables(scenario, file.background) })
+    and every outline in done { is_kept_together(outline.originals, file) }
+}
+
+// Whether the cases are one scenario, or else all have the same steps.
+pub spec fn is_kept_together(cases: [Case], file: File) -> Bool {
+  (every case in cases { case.steps == cases[0].steps })
+    or any scenario in file.scenarios { scenario.cases(file.background) == cases_as_read(cases) }
+}
+
+spec fn plain_scenario(case: Case) -> Scenario { Scenario { written: as_read(case), examples: [] } }
+
+spec fn plain_scenarios(cases: [Case]) -> List<Scenario> { cases.map(case => plain_scenario(case)) }
 
 // Whether a reader has read just these scenarios more, and could stop there.
 spec fn has_added(before: Reader, after: Reader, scenarios: [Scenario]) -> Bool {

@@ -66,12 +66,18 @@ pub fn Outline.of(cases: [Case], background: [Step]) -> Outline {
 // Returns the case that each row stands for.
 pub fn Outline.expand(self, background: [Step]) -> List<Case> {
   claim if @follows(background) { result == @originals }
+  claim result.size == @originals.size
+    and every row, case in result { @is_case(row, background, case) }
 
   List.filled_by(@row_tags.size, row => @case_at(row, background))
 }
 
 // Whether the cases differ in any value. They may still differ in their names and tags.
 pub fn Outline.has_varying_values(self) -> Bool {
+  claim result or every row in 0..@originals.size {
+    every at in 0..@steps.size { @step_of(row, at) == @step_of(0, at) }
+  }
+
   @steps.any(step => step.arguments.any(argument => argument is :varying(_)))
 }
 
@@ -156,6 +162,7 @@ fn argument(slot: SlotName, take cells: List<Text>) -> Argument {
 fn Outline.case_at(self, row: Size, background: [Step]) -> Case {
   require row < @row_tags.size
   claim if @follows(background) { result == @originals[row] }
+  claim @is_case(row, background, result)
 
   Case {
     name: @name_start + @name_end.at(row),
@@ -227,4 +234,14 @@ pub spec fn Outline.step_of(self, row: Int, at: Int) -> Step {
 
   steps = @originals[row].steps
   steps[steps.size - @steps.size + at]
+}
+
+// Whether this is a row's case, with these steps in place of the background that it had.
+pub spec fn Outline.is_case(self, row: Int, background: [Step], case: Case) -> Bool {
+  require 0 <= row < @originals.size
+
+  original = @originals[row]
+  case.name == original.name
+    and case.tags == original.tags
+    and case.steps == background + original.steps[original.steps.size - @steps.size..]
 }

@@ -1,14 +1,18 @@
 // The terms in which claims say what a file holds. This file has no code.
 
-import /reader/files { ReadCase, Scenario }
+import /reader/files { File, ReadCase, Scenario }
 import /reader/lines { ReadStep }
 import /reader/placeholders { has_no_bracket, mentions }
 import ./cases { Case, Phase, Step }
+import ./features
+import ./grouping { have_same_structure }
 
 // All that the file shows of a case: its name, its tags, and each step's keyword and sentence.
 pub spec fn as_read(case: Case) -> ReadCase {
   ReadCase { name: case.name, tags: case.tags, steps: steps_as_read(case.steps) }
 }
+
+pub spec fn cases_as_read(cases: [Case]) -> List<ReadCase> { cases.map(case => as_read(case)) }
 
 pub spec fn steps_as_read(steps: [Step]) -> List<ReadStep> { steps.map(step => step_as_read(step)) }
 
@@ -22,6 +26,12 @@ pub spec fn keyword_of(phase: Phase) -> List<u8> {
     :action => "When"
     :outcome => "Then"
   }
+}
+
+pub spec fn has_sound_tables(scenario: Scenario, background: [ReadStep]) -> Bool {
+  opaque
+
+  lines_up(scenario) and every_column_varies(scenario) and has_safe_headings(scenario, background)
 }
 
 // Whether all of an outline's tables have their dividers in the same places on a screen.
@@ -62,4 +72,31 @@ pub spec fn is_mentioned_in(case: ReadCase, heading: [u8]) -> Bool {
   mentions(case.name, heading)
     or (any tag in case.tags { mentions(tag, heading) })
     or any step in case.steps { mentions(step.sentence, heading) }
+}
+
+// Whether cases that differ only in values are in one scenario.
+pub spec fn folds_together(file: File, cases: [Case]) -> Bool {
+  every a in cases {
+    every b in cases {
+      if have_same_structure(a, b) and a.steps != b.steps {
+        any scenario in file.scenarios {
+          scenario.cases(file.background).has(as_read(a))
+            and scenario.cases(file.background).has(as_read(b))
+        }
+      }
+    }
+  }
+}
+
+// Whether the background has only setup steps that every case begins with, and all that it could.
+pub spec fn has_shared_setup(file: File, cases: [Case]) -> Bool {
+  size = file.background.size
+  (every step in file.background { step.keyword == "Given" })
+    and (size == 0 or every case in cases {
+      size < case.steps.size
+        and size < cases[0].steps.size
+        and cases[0].steps[..size] == case.steps[..size]
+        and steps_as_read(case.steps[..size]) == file.background
+    })
+    and features.sharing_stops_at(size, cases)
 }

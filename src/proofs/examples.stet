@@ -6,15 +6,7 @@ spec fn is_outline_of(scenario: Scenario, outline: Outline, background: [Step]) 
   opaque
 
   scenario.cases(steps_as_read(background)) == cases_as_read(outline.originals)
-    and has_sound_tables(scenario, steps_as_read(background))
-}
-
-spec fn cases_as_read(cases: [Case]) -> List<files.ReadCase> { cases.map(case => as_read(case)) }
-
-spec fn has_sound_tables(scenario: Scenario, background: [reader.ReadStep]) -> Bool {
-  promises.lines_up(scenario)
-    and promises.every_column_varies(scenario)
-    and promises.has_safe_headings(scenario, background)
+    and promises.has_sound_tables(scenario, steps_as_read(background))
 }
 
 spec fn table_line(cells: [[u8]], widths: [Int]) -> TableLine {
