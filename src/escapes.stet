@@ -6,8 +6,8 @@
 
 part proofs/escapes
 
-import /reader/phrases { is_blank, is_printable, read_phrase, unescaped }
-import /reader/rows { cell_state }
+import ../reader/phrases { is_blank, is_printable, read_phrase, unescaped }
+import ../reader/rows { cell_state }
 
 // Escapes what follows a keyword on its line: a title, a name or a step's sentence.
 pub fn line(text: Str) -> Text {

@@ -3,7 +3,7 @@
 // Gherkin replaces <heading> wherever it appears, even in a value that it has just filled in, and
 // has no escape for it. So literal text is left as it is, and the headings keep out of its way.
 
-import /reader/placeholders { has_no_bracket, mentions, placeholder }
+import ../reader/placeholders { has_no_bracket, mentions, placeholder }
 
 // Returns a different heading for each name, none of which appears between < and > in the texts.
 // A heading is the name itself if that's free, and is otherwise numbered, as in "amount 2".

@@ -2,10 +2,10 @@
 
 part proofs/outline_text, proofs/examples, proofs/file
 
-import /reader/files { Example, File, Reader, Scenario, read_file, reader_after }
-import /reader/lines as reader { TableLine, read_body }
-import /reader/rows { Row }
-import /reader/placeholders { filled_in, has_no_bracket, mentions }
+import ../reader/files { Example, File, Reader, Scenario, read_file, reader_after }
+import ../reader/lines as reader { TableLine, read_body }
+import ../reader/rows { Row }
+import ../reader/placeholders { filled_in, has_no_bracket, mentions }
 import ./cases { Case, Step }
 import ./escapes
 import ./features { Feature }

@@ -2,9 +2,9 @@
 
 part proofs/lines
 
-import /reader/files { reader_after }
-import /reader/lines as reader { Line, ReadStep, read_body, read_tag }
-import /reader/phrases { is_blank, read_phrase }
+import ../reader/files { reader_after }
+import ../reader/lines as reader { Line, ReadStep, read_body, read_tag }
+import ../reader/phrases { is_blank, read_phrase }
 import ./escapes
 
 pub table Section | keyword: Str {

@@ -1,7 +1,7 @@
 // Phrase patterns, such as "a balance of {balance}", in which each pair of braces is a slot for a
 // value.
 
-import /reader/placeholders { has_no_bracket }
+import ../reader/placeholders { has_no_bracket }
 import ./escapes
 
 // A slot's name can head a column, so it can't hold anything that would need an escape there, or

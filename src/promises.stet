@@ -1,8 +1,8 @@
 // The terms in which claims say what a file holds. This file has no code.
 
-import /reader/files { File, ReadCase, Scenario }
-import /reader/lines { ReadStep }
-import /reader/placeholders { has_no_bracket, mentions }
+import ../reader/files { File, ReadCase, Scenario }
+import ../reader/lines { ReadStep }
+import ../reader/placeholders { has_no_bracket, mentions }
 import ./cases { Case, Phase, Step }
 import ./features
 import ./grouping { have_same_structure }

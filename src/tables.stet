@@ -1,8 +1,8 @@
 // Lines up the columns of an examples table.
 
 import unicode
-import /reader/phrases { read_phrase }
-import /reader/rows as reader { read_row }
+import ../reader/phrases { read_phrase }
+import ../reader/rows as reader { read_row }
 import ./escapes
 
 // Returns a line for each row of these columns, which all have the same size. Widths are those on
