@@ -26,16 +26,22 @@ pub type PatternProblem = patterns.PatternProblem
 // Makes a setup step. Each {name} in the pattern takes the next value, and {{ and }} are literal
 // braces. Put the pattern in backticks, so that its braces aren't interpolated.
 pub fn given(pattern: Str, take values: List<Text> = []) -> Step fails InvalidStep {
+  claim if succeeds { result.is_made_from(:setup, pattern, values) }
+
   Step.new(:setup, pattern, values)
 }
 
 // Makes an action step, from a pattern like that of `given`.
 pub fn when(pattern: Str, take values: List<Text> = []) -> Step fails InvalidStep {
+  claim if succeeds { result.is_made_from(:action, pattern, values) }
+
   Step.new(:action, pattern, values)
 }
 
 // Makes an outcome step, from a pattern like that of `given`.
 pub fn then(pattern: Str, take values: List<Text> = []) -> Step fails InvalidStep {
+  claim if succeeds { result.is_made_from(:outcome, pattern, values) }
+
   Step.new(:outcome, pattern, values)
 }
 

@@ -35,6 +35,7 @@ pub InvalidStep is Shown {
 pub fn Step.new(phase: Phase, pattern: Str, take values: List<Text> = []) -> Step
     fails InvalidStep {
   claim terminates
+  claim if succeeds { result.is_made_from(phase, pattern, values) }
 
   parsed = Pattern.parse(pattern) catch problem {
     fail InvalidStep { pattern, problem: :bad_pattern(problem) }
@@ -56,3 +57,7 @@ pub fn Step.sentence(self) -> Text {
 }
 
 pub spec fn Step.wording(self) -> List<u8> { interleaved(@pattern.literals, @values) }
+
+pub spec fn Step.is_made_from(self, phase: Phase, pattern: [u8], values: [Text]) -> Bool {
+  @phase == phase and @pattern.source() == pattern and @values == values
+}

@@ -31,14 +31,22 @@ pub PatternProblem is Shown {
 const braces = ascii_set(`{}`)
 
 pub fn Pattern.parse(source: Str) -> Pattern fails PatternProblem {
+  // Nothing is lost, and literal text is never taken for a slot, or a slot for literal text.
+  claim if succeeds { result.source() == source }
+
   var literals = List<Text>(), slots = List<SlotName>(), literal = "", rest = source
   while rest.find_in(braces) is some(at) {
+    invariant literals.size == slots.size
+    invariant spelling(literals, slots) + braces_doubled(literal) + rest == source
     decreases rest.size
 
+    proof doubled_join(literal, rest[..at])
+    proof doubled_plain(rest[..at])
     literal.add(rest[..at])
     brace = rest[at]
     rest = rest[at + 1..]
     if rest.get(0) == brace {
+      proof doubled_join(literal, [brace])
       literal.push_char(Char(brace))
       rest = rest[1..]
     } else if brace == '}' {
@@ -51,6 +59,8 @@ pub fn Pattern.parse(source: Str) -> Pattern fails PatternProblem {
     }
   }
 
+  proof doubled_join(literal, rest)
+  proof doubled_plain(rest)
   literals.push(literal + rest)
   Pattern { literals, slots }
 }
@@ -69,6 +79,34 @@ pub fn Pattern.fill(self, values: [Text]) -> Text {
   }
 
   sentence
+}
+
+// How a caller writes this pattern.
+pub spec fn Pattern.source(self) -> List<u8> {
+  spelling(@literals[..@slots.size], @slots) + braces_doubled(@literals[@slots.size])
+}
+
+// Each literal, followed by the slot that comes after it.
+spec fn spelling(literals: [[u8]], slots: [[u8]]) -> List<u8> {
+  if literals.size == 0 or slots.size == 0 { return [] }
+  spelling(literals[..literals.size - 1], slots[..slots.size - 1])
+    + braces_doubled(literals[literals.size - 1])
+    + `{`
+    + slots[slots.size - 1]
+    + `}`
+}
+
+spec fn braces_doubled(literal: [u8]) -> List<u8> {
+  literal.flat_map(byte => if byte is '{' | '}' { [byte, byte] } else { [byte] })
+}
+
+proof fn doubled_join(a: [u8], b: [u8]) {
+  claim braces_doubled(a + b) == braces_doubled(a) + braces_doubled(b)
+}
+
+proof fn doubled_plain(literal: [u8]) {
+  require every byte in literal { byte is not '{' | '}' }
+  claim braces_doubled(literal) == literal
 }
 
 // The first literal, and then each value followed by the next literal.

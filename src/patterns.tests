@@ -32,4 +32,15 @@ test "any text can be literal once its braces are doubled" (before: Text, after:
   expect pattern.literals == [before, after] and pattern.slots == ["slot"]
 }
 
+type Name = empty | word | spaced | foreign
+
+test "a pattern with any number of slots is accepted" (start: Text, parts: List<(Name, Text)>) {
+  names: List<Text> = ["", "slot_1", "unit-price in euros", "名前"]
+  slots = parts.map(((name, _)) => names[Int(name)])
+  var source = doubled(start)
+  for at, (_, literal) in parts { source.add("\{{slots[at]}}{doubled(literal)}") }
+  pattern = Pattern.parse(source)
+  expect pattern.literals == [start] + parts.map(part => part.1) and pattern.slots == slots
+}
+
 fn doubled(text: Str) -> Text { text.replace(`{`, `{{`).replace(`}`, `}}`) }
