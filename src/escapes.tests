@@ -23,3 +23,15 @@ test "a tag stays one tag" {
   expect tag("needs review") == `needs\u{20}review`
   expect tag("@a@b\\\n") == `\u{40}a\u{40}b\u{5c}\u{a}`
 }
+
+// The claims say that escaped text reads back, which it would if every character were escaped.
+test "no character is escaped that needn't be" {
+  for code in 0..0x2_0000 {
+    c = Char.of(u32(code)) else continue
+    if c.is_unsafe_to_print() or c == '\u{feff}' { continue }
+    text = "a{c}b"
+    expect line(text) == text
+    expect (cell(text) == text) == (c is not '|' | '\\')
+    expect (tag(text) == text) == (c is not '@' | '\\' and not c.is_space())
+  }
+}
