@@ -168,14 +168,8 @@ pub proof fn reader_goes_on(text: [u8], line: [u8]) {
   require reader_after(text).place is not :lost, not line.has('\n')
   claim reader_after(text + line + "\n") == reader_after(text).after(read_line(line))
 
-  unfold reader_after(text)
   unfold reader_after(text + line + "\n")
   last_part_grows(text, line)
-  parts_join(text + line, '\n', [])
-  before = text.parts('\n')[..text.parts('\n').size - 1]
-  prove (text + line + "\n").parts('\n') == before + [line, []]
-  prove (before + [line, []])[..before.size + 1] == before + [line]
-  prove (before + [line])[..before.size] == before
 }
 
 proof fn last_part_grows(text: [u8], more: [u8]) {
@@ -189,12 +183,8 @@ proof fn last_part_grows(text: [u8], more: [u8]) {
   end = text.find_or_end('\n')
   if end == text.size {
     parts_one(text, '\n')
-    parts_one(text + more, '\n')
   } else {
     rest = text[end + 1..]
-    prove text == text[..end] + "\n" + rest and text + more == text[..end] + "\n" + (rest + more)
-    parts_join(text[..end], '\n', rest)
-    parts_join(text[..end], '\n', rest + more)
     last_part_grows(rest, more)
   }
 }

@@ -65,8 +65,5 @@ pub proof fn ends_are_not_spaces(written: [u8]) {
   require is_printable(written), has_firm_ends(written)
   claim written.size == 0 or (written[0] > ' ' and written[written.size - 1] > ' ')
 
-  if written.size > 0 {
-    utf8_rest(written)
-    if written[written.size - 1] < 128 { utf8_chars_cut(written, written.size - 1) }
-  }
+  if written.last() is some(last) and last < 128 { utf8_chars_cut(written, written.size - 1) }
 }

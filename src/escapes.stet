@@ -43,8 +43,10 @@ pub fn cell(text: Str) -> Text {
   var out = "", at: Size = 0
   for c in text.chars {
     invariant at <= text.size and _rest == text.bytes[at..]
-    invariant is_one_line(out) and cell_state(out) == :ready
     invariant spells(out, text, at, in_cell: true)
+
+    // Each character leaves the cell's reader ready for the next, or for the divider.
+    invariant is_one_line(out) and cell_state(out) == :ready
 
     spec before = out
     match c {
@@ -58,8 +60,9 @@ pub fn cell(text: Str) -> Text {
       }
     }
 
-    proof cell_escapes()
+    // The new piece is read from where the last one left off.
     proof rows.cell_state_join(before, out.bytes[before.size..])
+    proof cell_escapes()
     proof spells_more(before, out.bytes[before.size..], text, at, c, in_cell: true)
     at += c.utf8_size()
   }
@@ -77,7 +80,6 @@ pub fn tag(text: Str) -> Text {
   spec var at = 0
   for c in text.chars {
     invariant 0 <= at <= text.size and _rest == text.bytes[at..]
-    invariant is_one_line(out) and not out.has(' ') and not out.has('@')
     invariant spells(out, text, at, in_cell: false) and not could_begin_escape(out, _rest)
     invariant every code in utf8_chars(out) { not is_blank(code) }
 
@@ -90,7 +92,6 @@ pub fn tag(text: Str) -> Text {
     }
 
     proof spells_more(before, out.bytes[before.size..], text, at, c, in_cell: false)
-    proof utf8_chars_join(before, out.bytes[before.size..])
     spec at += c.utf8_size()
   }
 

@@ -34,9 +34,7 @@ pub proof fn fills_back(
   decreases headings.size
   claim filled_in(interleaved(literals, shown), headings, cells) == interleaved(literals, values)
 
-  if headings.size == 0 {
-    prove shown == values
-  } else {
+  if headings.size > 0 {
     next =
       range_list(0, shown.size).map(slot => after_column(shown[slot], values[slot], headings[0]))
     prove every slot, value in values {
@@ -46,7 +44,6 @@ pub proof fn fills_back(
       one_slot(shown[slot], value, headings, cells)
     }
 
-    prove interleaved(literals, values) + [] == interleaved(literals, values)
     one_column(literals, shown, next, values, [], headings[0], cells[0])
     fills_back(literals, next, values, headings[1..], cells[1..])
   }
@@ -79,9 +76,6 @@ proof fn one_slot(shown: [u8], value: [u8], headings: [[u8]], cells: [[u8]]) {
           .find_where(k => shown == placeholder(headings[k]) and value == cells[k])
         is some(at) {
       placeholder_replaced(headings[at], headings[0], cells[0])
-      prove if at > 0 {
-        headings[1..][at - 1] == headings[at] and cells[1..][at - 1] == value
-      }
     }
   }
 }
@@ -105,17 +99,16 @@ proof fn one_column(
   claim replaced(interleaved(literals, shown) + after, heading, cell)
     == interleaved(literals, next) + after
 
-  if values.size == 0 {
-    not_mentioned(literals[0] + after, heading, cell)
-  } else {
+  if values.size > 0 {
     last = values.size - 1
     tail = literals[last + 1] + after
     head = interleaved(literals, values[..last])
     shown_head = interleaved(literals, shown[..last])
-    prove interleaved(literals, values) + after == head + (values[last] + tail)
     prove interleaved(literals, shown) + after == shown_head + (shown[last] + tail)
     prove interleaved(literals, next) + after
       == interleaved(literals, next[..last]) + (next[last] + tail)
+
+    // A slot that's filled is just more literal text. A placeholder splits the sentence in two.
     if shown[last] == values[last] and next[last] == values[last] {
       one_column(
         literals,
@@ -129,7 +122,6 @@ proof fn one_column(
     } else {
       parts_not_mentioned(head, values[last] + tail, heading)
       parts_not_mentioned(values[last], tail, heading)
-      prove head + [] == head and shown_head + [] == shown_head
       one_column(literals, shown[..last], next[..last], values[..last], [], heading, cell)
       not_mentioned(tail, heading, cell)
       replaced_join(shown_head, shown[last] + tail, heading, cell)
@@ -144,19 +136,10 @@ proof fn placeholder_replaced(other: [u8], heading: [u8], cell: [u8]) {
   claim replaced(placeholder(other), heading, cell)
     == if other == heading { cell } else { placeholder(other) }
 
-  prove placeholder(other)[1..other.size + 1] == other
-    and placeholder(heading)[1..heading.size + 1] == heading
-
   if other != heading {
     prove every at in 0..other.size + 2 {
       not appears_at(placeholder(other), placeholder(heading), at)
-    } by {
-      prove placeholder(other)[at] == '<' and placeholder(other)[at + heading.size + 1] == '>'
-      prove at == 0 and other.size == heading.size
-      prove placeholder(other) == placeholder(heading)
     }
-
-    not_mentioned(placeholder(other), heading, cell)
   }
 }
 
@@ -170,16 +153,8 @@ proof fn replaced_join(a: [u8], b: [u8], heading: [u8], cell: [u8]) {
   if a.size > 0 {
     wanted = placeholder(heading)
     if appears_at(a + b, wanted, 0) {
-      prove if a.size < wanted.size {
-        (a + b)[a.size - 1] == wanted[a.size - 1] and (a + b)[a.size] == wanted[a.size]
-      }
-
-      prove appears_at(a, wanted, 0)
-      prove (a + b)[wanted.size..] == a[wanted.size..] + b
       replaced_join(a[wanted.size..], b, heading, cell)
     } else {
-      prove not appears_at(a, wanted, 0)
-      prove (a + b)[1..] == a[1..] + b
       replaced_join(a[1..], b, heading, cell)
     }
   }
@@ -190,20 +165,12 @@ proof fn not_mentioned(text: [u8], heading: [u8], cell: [u8]) {
   decreases text.size
   claim replaced(text, heading, cell) == text
 
-  if text.size > 0 {
-    prove text[..1] + text[1..] == text
-    parts_not_mentioned(text[..1], text[1..], heading)
-    not_mentioned(text[1..], heading, cell)
-  }
+  if text.size > 0 { not_mentioned(text[1..], heading, cell) }
 }
 
 proof fn parts_not_mentioned(a: [u8], b: [u8], heading: [u8]) {
   require not mentions(a + b, heading)
   claim not mentions(a, heading) and not mentions(b, heading)
-
-  prove every at in 0..a.size { not appears_at(a, placeholder(heading), at) } by {
-    prove not appears_at(a + b, placeholder(heading), at)
-  }
 
   prove every at in 0..b.size { not appears_at(b, placeholder(heading), at) } by {
     prove not appears_at(a + b, placeholder(heading), a.size + at)

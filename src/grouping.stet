@@ -54,7 +54,6 @@ proof fn groups_keep_all<K: Key>(cases: [Case], key: fn(Case) -> K, groups: Map<
   // A count is a sum, and a sum can be added up group by group.
   prove every wanted in joined + cases { joined.count_of(wanted) == cases.count_of(wanted) } by {
     count_is_sum(joined, wanted)
-    count_is_sum(cases, wanted)
     sum_by_groups(cases, key, groups, case => Int(identical(case, wanted)))
     sum_by_pieces(joined, groups.values(), case => Int(identical(case, wanted)))
     prove groups.values().sum(group => group.sum(case => Int(identical(case, wanted))))

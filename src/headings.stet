@@ -3,7 +3,7 @@
 // Gherkin replaces <heading> wherever it appears, even in a value that it has just filled in, and
 // has no escape for it. So literal text is left as it is, and the headings keep out of its way.
 
-import ../reader/placeholders { has_no_bracket, mentions, placeholder }
+import ../reader/placeholders { has_no_bracket, mentions }
 
 // Returns a different heading for each name, none of which appears between < and > in the texts.
 // A heading is the name itself if that's free, and is otherwise numbered, as in "amount 2".
@@ -123,12 +123,6 @@ spec fn all_bracketed_in(texts: [Text], words: Set<Text>) -> Bool {
 proof fn mention_is_bracketed(text: [u8], word: [u8]) {
   require has_no_bracket(word), not has_bracketed(text, word)
   claim not mentions(text, word)
-
-  prove every at in 0..text.size { not appears_at(text, placeholder(word), at) } by {
-    prove not is_bracketed_at(text, word, at + word.size + 1)
-    prove text[at..at + word.size + 2] == placeholder(word)
-    prove text[at + 1..at + word.size + 1] == word
-  }
 }
 
 // Whether the text has <word> in it. A word with an angle bracket of its own doesn't count, since

@@ -4,10 +4,9 @@ part proofs/outline_text, proofs/examples, proofs/file
 
 import ../reader/files { Example, File, Reader, Scenario, read_file, reader_after }
 import ../reader/lines as reader { TableLine, read_body }
-import ../reader/rows { Row }
 import ../reader/placeholders { filled_in, has_no_bracket, mentions }
+import ../reader/rows { Row }
 import ./cases { Case, Step }
-import ./escapes
 import ./features { Feature }
 import ./filling
 import ./grouping
@@ -60,14 +59,7 @@ fn add_plain_scenarios(edit out: Text, cases: [Case]) {
 
   claim if before.can_end() { has_added(before, reader_after(out), plain_scenarios(cases)) }
 
-  for at, case in cases {
-    invariant if before.can_end() {
-      has_added(before, reader_after(out), plain_scenarios(cases[..at]))
-    }
-
-    add_plain_scenario(edit out, case)
-    prove plain_scenarios(cases[..at + 1]) == plain_scenarios(cases[..at]) + [plain_scenario(case)]
-  }
+  for case in cases { add_plain_scenario(edit out, case) }
 }
 
 fn add_plain_scenario(edit out: Text, case: Case) {

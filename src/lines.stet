@@ -22,7 +22,6 @@ pub fn add_line(edit out: Text, indent: Str, body: Str) {
     reader_after(out) == before.after(read_body(body, indent.size))
   }
 
-  proof indent_is_skipped(indent, body)
   proof if before.place is not :lost { files.reader_goes_on(out, indent.bytes + body.bytes) }
   out.add("{indent}{body}\n")
 }
@@ -36,14 +35,9 @@ pub fn add_blank_line(edit out: Text) {
 pub fn title_line(section: Section, title: Str) -> Text {
   claim reads_as(result, section.line(title))
 
-  if title.is_empty() {
-    proof title_reads_back(section, "", title)
-    return section.keyword
-  }
+  if title.is_empty() { return section.keyword }
 
-  written = escapes.line(title)
-  proof title_reads_back(section, " " + written.bytes, title)
-  "{section.keyword} {written}"
+  "{section.keyword} {escapes.line(title)}"
 }
 
 pub fn step_line(keyword: Str, sentence: Str) -> Text {
@@ -68,17 +62,13 @@ pub fn tags_line(tags: [Text]) -> Text {
 fn tag_word(tag: Text) -> Text {
   claim is_word_for(result, tag)
 
-  escaped = escapes.tag(tag)
-  written = visible(escaped)
-  prove ("@" + written.bytes)[1..] == written
-  "@{written}"
+  "@{visible(escapes.tag(tag))}"
 }
 
 fn visible(escaped: Str) -> Str {
   claim result.size > 0 and read_phrase(result, false) == read_phrase(escaped, false)
   claim result == escaped or is_plain_word(result)
 
-  proof escapes.nothing_reads_as_empty()
   if escaped.is_empty() { escapes.nothing } else { escaped }
 }
 

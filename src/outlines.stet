@@ -93,7 +93,6 @@ pub fn Outline.columns(self) -> List<Column> {
   var columns = Set<Column>()
   if @name_end is :varying(column) { columns.add(column) }
   for at, step in @steps {
-    invariant every column in columns { column.cells.size == @row_tags.size }
     invariant @name_end.is_in(columns) and every done in @steps[..at] {
       every argument in done.arguments { argument.is_in(columns) }
     }

@@ -72,8 +72,6 @@ pub fn Pattern.fill(self, values: [Text]) -> Text {
 
   var sentence = copy @literals[0]
   for slot, value in values {
-    invariant sentence == interleaved(@literals, values[..slot])
-
     sentence.add(value)
     sentence.add(@literals[slot + 1])
   }
@@ -121,10 +119,7 @@ pub proof fn name_has_no_bracket(name: SlotName) {
   claim has_no_bracket(name)
 
   prove every code in utf8_chars(name) { code is not '<' | '>' }
-  prove every at in 0..name.size { name[at] is not '<' | '>' } by {
-    utf8_chars_cut(name, at)
-    prove utf8_chars(name)[utf8_chars(name.bytes[..at]).size] == name[at]
-  }
+  prove every at in 0..name.size { name[at] is not '<' | '>' } by { utf8_chars_cut(name, at) }
 }
 
 fn is_name_char(c: Char) -> Bool {

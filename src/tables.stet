@@ -16,13 +16,11 @@ pub fn lines(columns: [List<Text>]) -> List<Text> {
   spec var widths: List<Int> = []
   proof reader.row_begins()
   for at, column in columns {
-    invariant rows.size == columns[0].size
     invariant every row, line in rows { is_row_of(line, columns[..at], row, widths) }
 
     cells = column.map(text => framed(text))
     width = cells.map(cell => unicode.display_width(cell)).max() else 0
     for row, cell in cells {
-      invariant rows.size == columns[0].size
       invariant every done in 0..row {
         is_row_of(rows[done], columns[..at + 1], done, widths + [width])
       }
@@ -100,11 +98,8 @@ proof fn one_more_column(
 
   claim is_row_of(longer, columns[..at + 1], row, widths + [width])
 
-  unfold is_framed(cell, columns[at][row])
-  unfold is_row_of(line, columns[..at], row, widths)
   written = cell[1..cell.size - 1]
   if read_row(line) is some(read) {
     reader.row_grows(line, read, written, padding, columns[at][row])
-    prove longer == line + reader.padded(written, padding) + "|"
   }
 }

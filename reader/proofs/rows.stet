@@ -2,11 +2,7 @@
 
 part of rows
 
-pub proof fn row_begins() {
-  claim read_row("|") == some(Row { cells: [], widths: [] })
-
-  prove split_at_dividers("|") == [[], []]
-}
+pub proof fn row_begins() { claim read_row("|") == some(Row { cells: [], widths: [] }) }
 
 pub proof fn row_grows(line: [u8], row: Row, written: [u8], padding: Int, cell: [u8]) {
   spec piece = padded(written, padding)
@@ -20,13 +16,10 @@ pub proof fn row_grows(line: [u8], row: Row, written: [u8], padding: Int, cell: 
 
   cell_reads_back(written, padding, cell)
   pieces = split_at_dividers(line)
-  prove pieces.size >= 2 and pieces[pieces.size - 1].size == 0 by { unfold read_row(line) }
   piece_grows(line, piece)
-  prove (line + piece + "|")[..line.size + piece.size] == line + piece
   longer = split_at_dividers(line + piece + "|")
   prove longer == pieces[..pieces.size - 1] + [piece, []]
   prove longer[1..longer.size - 1] == pieces[1..pieces.size - 1] + [piece]
-  unfold read_row(line)
   unfold read_row(line + piece + "|")
 }
 
@@ -41,10 +34,7 @@ proof fn cell_reads_back(written: [u8], padding: Int, cell: [u8]) {
   phrases.ends_are_not_spaces(written)
   trim_padded(written, padding)
   cell_state_plain(" ")
-  cell_state_join(" ", written)
-  cell_state_plain(" " + repeated_byte(' ', padding))
   cell_state_join(" " + written, " " + repeated_byte(' ', padding))
-  prove piece == (" " + written) + (" " + repeated_byte(' ', padding))
 }
 
 proof fn trim_padded(written: [u8], padding: Int) {
@@ -53,11 +43,6 @@ proof fn trim_padded(written: [u8], padding: Int) {
   require padding >= 0, written.size == 0 or (written[0] > ' ' and written[written.size - 1] > ' ')
 
   claim piece.trim() == written
-
-  if written.size > 0 {
-    prove spaces_from(piece, 0) == 1
-    prove spaces_back(piece, 1, piece.size) == written.size + 1
-  }
 }
 
 proof fn piece_grows(line: [u8], piece: [u8]) {
@@ -68,10 +53,7 @@ proof fn piece_grows(line: [u8], piece: [u8]) {
 
   claim split_at_dividers(line + piece) == pieces[..pieces.size - 1] + [piece]
 
-  if piece.size > 0 {
-    piece_grows(line, piece[..piece.size - 1])
-    prove (line + piece)[..line.size + piece.size - 1] == line + piece[..piece.size - 1]
-  }
+  if piece.size > 0 { piece_grows(line, piece[..piece.size - 1]) }
 }
 
 pub proof fn cell_state_join(a: [u8], b: [u8]) {

@@ -58,8 +58,6 @@ proof fn spells_more(written: [u8], piece: [u8], text: [u8], at: Int, c: Char, i
 
   claim spells(written + piece, text, end, in_cell)
 
-  utf8_join(written, piece)
-  utf8_chars_join(written, piece)
   unescaped_join(written, piece, text[..at], utf8_of(Int(c)), in_cell)
 }
 
@@ -79,32 +77,18 @@ proof fn unescaped_join(a: [u8], b: [u8], read_a: [u8], read_b: [u8], in_cell: B
     }
 
     prove phrases.begins_code_point(a + b) == phrases.begins_code_point(a)
-    prove if phrases.begins_code_point(a) {
-      (a + b).find_or_end('}') == size - 1 and (a + b)[3..size - 1] == a[3..size - 1]
-    }
 
-    prove size <= a.size and (a + b)[size..] == a[size..] + b
     if unescaped(a[size..], in_cell) is some(rest) {
       unescaped_join(a[size..], b, rest, read_b, in_cell)
     }
   }
 }
 
-proof fn unescaped_plain(written: [u8], in_cell: Bool) {
-  require not written.has('\\')
-  decreases written.size
-  claim unescaped(written, in_cell) == some(written)
-
-  if written.size > 0 { unescaped_plain(written[1..], in_cell) }
-}
-
 proof fn plain_char(c: Char, in_cell: Bool) {
   require not phrases.is_unprintable(Int(c)), not (in_cell and c is '\\' | '|')
   claim is_piece_for(utf8_of(Int(c)), c, in_cell) and utf8_chars(utf8_of(Int(c))) == [Int(c)]
 
-  utf8_one(Int(c))
   if in_cell { rows.cell_state_plain(utf8_of(Int(c))) }
-  if c != '\\' { unescaped_plain(utf8_of(Int(c)), in_cell) }
 }
 
 proof fn graphic_text(written: [u8]) {
@@ -112,7 +96,6 @@ proof fn graphic_text(written: [u8]) {
   decreases written.size
   claim is_printable(written) and has_no_blank(written) and utf8_chars(written).size == written.size
 
-  utf8_ascii(written)
   if written.size > 0 { graphic_text(written[1..]) }
 }
 
@@ -120,10 +103,6 @@ proof fn cell_escapes() {
   claim is_piece_for(`\|`, '|', true) and has_no_blank(`\|`)
   claim is_piece_for(`\\`, '\\', true) and has_no_blank(`\\`)
   claim is_piece_for(`\n`, '\n', true) and has_no_blank(`\n`)
-
-  graphic_text(`\|`)
-  graphic_text(`\\`)
-  graphic_text(`\n`)
 }
 
 proof fn code_point_escape(digits: [u8], c: Char) {
@@ -137,14 +116,4 @@ proof fn code_point_escape(digits: [u8], c: Char) {
   graphic_text(piece)
   rows.cell_state_plain(piece[2..])
   rows.cell_state_join(piece[..2], piece[2..])
-  prove piece.find_or_end('}') == piece.size - 1 and piece[3..piece.size - 1] == digits
-  prove phrases.code_point(digits) == some(utf8_of(Int(c)))
-}
-
-pub proof fn nothing_reads_as_empty() {
-  claim read_phrase(nothing, false) == read_phrase("", false) and has_no_blank(nothing)
-
-  graphic_text(nothing)
-  prove nothing.bytes.find_or_end('}') == 3
-  prove unescaped(nothing, false) == some([])
 }

@@ -58,24 +58,6 @@ proof fn table_has_rows(
     read_body(texts[row + 1], 6)
       == :row(table_line(cells_in(heading_of, row), tables.widths_in(texts[0])))
   }
-
-  widths = tables.widths_in(texts[0])
-  row_reads_back(texts[0], columns, 0, headings_in(heading_of), widths)
-  prove every row in 0..outline.row_tags.size {
-    lines.is_body(texts[row + 1])
-      and read_body(texts[row + 1], 6) == :row(table_line(cells_in(heading_of, row), widths))
-  } by {
-    row_reads_back(texts[row + 1], columns, row + 1, cells_in(heading_of, row), widths)
-  }
-}
-
-proof fn row_reads_back(text: [u8], columns: [List<Text>], row: Int, cells: [[u8]], widths: [Int]) {
-  require tables.is_row_of(text, columns, row, widths), cells.size == columns.size
-  require every at, column in columns { 0 <= row < column.size and column[row] == cells[at] }
-  claim lines.is_body(text) and read_body(text, 6) == :row(table_line(cells, widths))
-
-  unfold tables.is_row_of(text, columns, row, widths)
-  prove rows.read_row(text) is some(read) and read.cells == cells
 }
 
 proof fn outline_reads_back(
@@ -111,18 +93,11 @@ proof fn outline_reads_back(
     filled = example.case(scenario.written).steps
     prove every at in 0..shown.size {
       filled[at] == promises.step_as_read(case.steps[background.size + at])
-    } by {
-      prove fills_back_as(shown[at], outline.step_of(row, at), heading_of, row)
     }
-
-    prove steps_as_read(background) + filled == steps_as_read(case.steps)
   }
-
-  prove scenario.cases(steps_as_read(background)) == cases_as_read(outline.originals)
 
   columns_vary(scenario, outline, heading_of)
   headings_are_safe(scenario, steps_as_read(background), outline, heading_of)
-  prove promises.lines_up(scenario)
 }
 
 proof fn columns_vary(scenario: Scenario, outline: Outline, heading_of: Map<Column, Text>) {
@@ -153,13 +128,11 @@ proof fn headings_are_safe(
   require scenario.cases(background) == cases_as_read(outline.originals)
   claim promises.has_safe_headings(scenario, background)
 
-  headings_keep_clear(outline, heading_of, 0)
   prove every row, case in outline.originals {
     every heading in headings_in(heading_of) {
       not promises.is_mentioned_in(as_read(case), heading)
     }
   } by {
     headings_keep_clear(outline, heading_of, row)
-    unfold is_clear_of(case, heading)
   }
 }

@@ -13,10 +13,6 @@ proof fn file_gains_outline(
   require longer == File { ..file, scenarios: file.scenarios + [scenario] }
   require is_outline_of(scenario, feature.outlines[at], feature.background)
   claim is_file_of(longer, feature, feature.outlines[..at + 1])
-
-  unfold is_outline_of(scenario, feature.outlines[at], feature.background)
-  prove longer.scenarios[file.scenarios.size] == scenario
-  file_gains(file, longer, feature, at, [scenario])
 }
 
 proof fn file_gains_plain(file: File, longer: File, feature: Feature, at: Int, cases: [Case]) {
@@ -32,7 +28,6 @@ proof fn file_gains_plain(file: File, longer: File, feature: Feature, at: Int, c
 
   claim is_file_of(longer, feature, feature.outlines[..at + 1])
 
-  prove outline.follows(feature.background)
   prove every row, case in outline.originals { case.steps == outline.originals[0].steps } by {
     prove every step in feature.background.size..case.steps.size {
       case.steps[step] == outline.originals[0].steps[step]
@@ -42,15 +37,7 @@ proof fn file_gains_plain(file: File, longer: File, feature: Feature, at: Int, c
     }
   }
 
-  prove every row, case in cases {
-    as_read(case).following(file.background) == as_read(outline.originals[row])
-  } by {
-    prove outline.originals[row].steps == feature.background + case.steps
-    prove steps_as_read(outline.originals[row].steps) == file.background + steps_as_read(case.steps)
-  }
-
   plain_cases(plain_scenarios(cases), file.background, cases_as_read(outline.originals))
-  file_gains(file, longer, feature, at, plain_scenarios(cases))
 }
 
 proof fn plain_cases(
@@ -68,32 +55,15 @@ proof fn plain_cases(
   }
 }
 
-proof fn file_gains(file: File, longer: File, feature: Feature, at: Int, more: [Scenario]) {
-  spec originals = feature.outlines[at].originals
-
-  require 0 <= at < feature.outlines.size, is_file_of(file, feature, feature.outlines[..at])
-  require longer == File { ..file, scenarios: file.scenarios + more }
-  require more.flat_map(scenario => scenario.cases(file.background)) == cases_as_read(originals)
-  require every scenario in more { promises.has_sound_tables(scenario, file.background) }
-  require is_kept_together(originals, longer)
-
-  claim is_file_of(longer, feature, feature.outlines[..at + 1])
-
-  earlier = feature.outlines[..at].flat_map(outline => outline.originals)
-  flat_map_join(file.scenarios, more, scenario => scenario.cases(file.background))
-  prove longer.cases() == file.cases() + cases_as_read(originals)
-  prove feature.outlines[..at + 1].flat_map(outline => outline.originals) == earlier + originals
-  prove cases_as_read(earlier + originals) == cases_as_read(earlier) + cases_as_read(originals)
-  prove every outline in feature.outlines[..at] { is_kept_together(outline.originals, longer) }
-}
-
 // Puts what's claimed of folding together with what's claimed of the text.
 pub proof fn file_keeps_promises(file: File, feature: Feature, cases: [Case]) {
   require is_file_of(file, feature, feature.outlines)
   require is_permutation(feature.originals(), cases), feature.splits_no_group()
   claim is_permutation(file.cases(), cases_as_read(cases)) and promises.folds_together(file, cases)
 
+  // Folding only reorders the cases, and the file has them in the folded order.
   permutation_map(feature.originals(), cases, case => as_read(case))
+
   prove every a in cases {
     every b in cases {
       if grouping.have_same_structure(a, b) and a.steps != b.steps {
@@ -104,7 +74,6 @@ pub proof fn file_keeps_promises(file: File, feature: Feature, cases: [Case]) {
       }
     }
   } by {
-    prove feature.originals().has(a) and feature.originals().has(b)
     if feature.outlines.find_where(outline => outline.originals.has(a)) is some(first)
         and feature.outlines.find_where(outline => outline.originals.has(b)) is some(second) {
       prove grouping.have_same_structure(b, a)

@@ -60,10 +60,6 @@ proof fn name_fills_back(outline: Outline, heading_of: Map<Column, Text>, row: I
   case = outline.originals[row]
   literals: List<List<u8>> = [outline.name_start.bytes, []]
   value = case.name.bytes[outline.name_start.size..]
-  prove interleaved(literals, [value]) == case.name
-  prove interleaved(literals, [end]) == outline.name_start.bytes + end
-  headings_keep_clear(outline, heading_of, row)
-  argument_stands_for(end, outline.name_end, value, heading_of, row)
   filling.fills_back(literals, [end], [value], headings_in(heading_of), cells_in(heading_of, row))
 }
 
@@ -85,24 +81,6 @@ proof fn step_fills_back(
   claim fills_back_as(shown, outline.step_of(row, at), heading_of, row)
 
   step = outline.step_of(row, at)
-  headings_keep_clear(outline, heading_of, row)
-  prove outline.steps[at].gives(row, step)
-  prove every slot, value in step.values {
-    filling.stands_for(
-      shown.values[slot],
-      value,
-      headings_in(heading_of),
-      cells_in(heading_of, row),
-    )
-  } by {
-    argument_stands_for(
-      shown.values[slot],
-      outline.steps[at].arguments[slot],
-      value,
-      heading_of,
-      row,
-    )
-  }
 
   filling.fills_back(
     step.pattern.literals,
@@ -117,21 +95,4 @@ proof fn headings_keep_clear(outline: Outline, heading_of: Map<Column, Text>, ro
   require are_headings_for(heading_of, outline), 0 <= row < outline.originals.size
   claim filling.are_distinct_headings(headings_in(heading_of))
   claim every heading in headings_in(heading_of) { is_clear_of(outline.originals[row], heading) }
-}
-
-proof fn argument_stands_for(
-  shown: [u8],
-  argument: Argument,
-  value: [u8],
-  heading_of: Map<Column, Text>,
-  row: Int,
-) {
-  require shows(shown, argument, heading_of), argument.gives(row, value)
-  claim filling.stands_for(shown, value, headings_in(heading_of), cells_in(heading_of, row))
-
-  if argument is :varying(column)
-      and heading_of.entry_list().find_where(entry => entry.key == column) is some(at) {
-    prove shown == placeholders.placeholder(headings_in(heading_of)[at])
-      and value == cells_in(heading_of, row)[at]
-  }
 }
