@@ -94,4 +94,8 @@ pub fn Feature.text(self) -> Text {
 
 // Expands the shared setup and the tables. That gives back the cases that were folded, in the order
 // in which the file has them.
-pub fn Feature.expand(self) -> List<Case> { @folded.expand() }
+pub fn Feature.expand(self) -> List<Case> {
+  claim result == @folded.originals()
+
+  @folded.expand()
+}
