@@ -27,6 +27,47 @@ test "a name that couldn't head a column is refused" {
   expect Pattern.parse("\{{name}}") fails PatternProblem.bad_slot_name(name)
 }
 
+// The claims say what an accepted pattern means, and would hold if every pattern were refused.
+test "a name may have every character that README.md allows, and no other" {
+  allowed_ascii = "abcdefghijklmnopqrstuvwxyzABCDEFGHIJKLMNOPQRSTUVWXYZ0123456789_- "
+  for code in 0..0x2_0000 {
+    c = Char.of(u32(code)) else continue
+    is_allowed = if code < 128 {
+      allowed_ascii.contains("{c}")
+    } else {
+      not (c.is_space() or c.is_unsafe_to_print() or c == '\u{feff}')
+    }
+
+    expect is_accepted("\{a{c}b}") == is_allowed
+    expect is_accepted("\{{c}}") == (is_allowed and c != ' ')
+  }
+}
+
+test "a short pattern is accepted if and only if it's well formed" {
+  var sources: List<Text> = [""]
+  for _ in 0..=7 {
+    for source in sources { expect is_accepted(source) == is_well_formed(source) }
+    sources = sources.flat_map(source => `{}a .`.char_list().map(c => "{source}{c}"))
+  }
+}
+
+fn is_accepted(source: Str) -> Bool {
+  _ = Pattern.parse(source) catch _ { return false }
+  true
+}
+
+// A plain model of the grammar, for text whose only letter is a.
+fn is_well_formed(source: Str) -> Bool {
+  if source.is_empty() { return true }
+  if source.starts_with(`{{`) or source.starts_with(`}}`) { return is_well_formed(source[2..]) }
+  if source[0] != '{' { return source[0] != '}' and is_well_formed(source[1..]) }
+  end = source.find('}') else return false
+  name = source[1..end]
+  name == name.trim()
+    and name.bytes.all(byte => byte is 'a' | ' ')
+    and is_well_formed(source[end + 1..])
+}
+
 test "any text can be literal once its braces are doubled" (before: Text, after: Text) {
   pattern = Pattern.parse(doubled(before) + `{slot}` + doubled(after))
   expect pattern.literals == [before, after] and pattern.slots == ["slot"]
