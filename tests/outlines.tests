@@ -72,6 +72,14 @@ test "the words that every name begins with are the outline's title" {
     (["Taking out some", "Taking out something else"], "Taking out <case>", "something else"),
     (["Taking out", "Taking out more"], "Taking <case>", "out more"),
     (["Taking", "Taken"], "<case>", "Taken"),
+    (
+      [
+        "Taking out cash from a machine abroad by day",
+        "Taking out cash from a machine abroad at night",
+      ],
+      "Taking out cash from a machine abroad <case>",
+      "at night",
+    ),
     (["Café é", "Café è"], "Café <case>", "è"),
   )
 

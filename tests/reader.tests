@@ -6,9 +6,12 @@ import unicode
 // A case as the reader of a file sees it. Each step is "Given", "When" or "Then", and a sentence.
 pub data ReadCase { name: Text, tags: List<Text>, steps: List<(Text, Text)> }
 
-// A scenario's cases, and its tables' headings and rows, of which a plain scenario has none.
+// A scenario's cases. The other fields are an outline's, and are empty for a plain scenario.
 pub data ReadScenario {
   cases: List<ReadCase>,
+  title: Text = "",
+  tags: List<Text> = [],
+  table_tags: List<List<Text>> = [],
   headings: List<Text> = [],
   rows: List<List<Text>> = [],
 }
@@ -35,6 +38,8 @@ pub fn read_feature(text: Str) -> ReadFeature {
     } else {
       name = read_heading(edit lines, "Scenario Outline:") else panic("a scenario has no heading")
       outline = ReadCase { name, tags, steps: read_steps(edit lines) }
+      scenario.title = name
+      scenario.tags = tags
       expect has_examples_next(lines)
       while has_examples_next(lines) { read_examples(edit lines, outline, edit scenario) }
     }
@@ -54,7 +59,9 @@ fn has_examples_next(lines: [Text]) -> Bool {
 }
 
 fn read_examples(edit lines: List<Text>, outline: ReadCase, edit scenario: ReadScenario) {
-  tags = outline.tags + read_tags(edit lines)
+  table_tags = read_tags(edit lines)
+  scenario.table_tags.push(table_tags)
+  tags = outline.tags + table_tags
   expect read_line(edit lines, "Examples:") == ""
   headings = read_row(edit lines) else panic("a table has no headings")
   expect scenario.rows.is_empty() or headings == scenario.headings

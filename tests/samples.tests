@@ -37,7 +37,7 @@ const fragments: List<Text> = [
   "e\u{301}",
 ]
 
-const slots: List<Text> = [`{a}`, `{a}`, `{b}`, `{a 2}`, `{case}`, `{}`]
+const slots: List<Text> = [`{a}`, `{a}`, `{b}`, `{a 2}`, `{case}`, `{}`, `{Café_No-1}`]
 
 // A pattern, and how many values it takes.
 data Phrase { phase: Phase, pattern: Text, slot_count: Int }
