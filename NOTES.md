@@ -1,26 +1,36 @@
 # Notes
 
 ## Open questions about the spec
-- **Which format is a "feature file"?** We take it to be Gherkin, with English keywords. Gherkin has no escapes outside its tables, so `\u{…}` is added for just the text that it would lose.
-- **Does "exactly the original cases" include their order?** We take it not to, since grouping brings together cases that were apart. Every case comes back as often as it was given.
-- **Does the text have to show where a pattern ends and a value begins?** We take it not to. The file is for people, so it has each step's sentence. The folded feature that it's written from keeps the patterns and the values apart.
-- **Is `\u{…}` acceptable in everyday text?** We put exactness first, so `I type {text}` with an empty value is written `I type\u{20}`, and the tag "needs review" is `@needs\u{20}review`. People and other tools see those as they stand. The alternative is to trim or refuse such text.
-- **Must a table look right with right-to-left text?** We add nothing to a cell, so a viewer can show a row of a Hebrew name, 30 and 70 as 70, 30 and the name. Invisible direction marks would mend that, but other Gherkin tools would take them as part of the values.
-- **Should one very long value widen every row?** We take "aligned" to have no exception, whatever the file's size (README.md, Limits). The alternative is to let a cell beyond some width stick out.
-- **Must literal text not even look like a placeholder?** We take it to be enough that no column has that heading, so `<b>{n}</b>` is written `<b><n></b>`. The alternative is to escape the `<`, which other tools wouldn't undo.
+None.
 
 ## Rules that must always hold
 1. Expanding the shared setup and the tables gives back my cases: none is lost, added or changed, and their steps are in order.
-2. A step is in the shared setup only if every one of my cases begins with it.
+2. A step is in the shared setup only if every one of my cases begins with it, and it carries the same thing in all of them, values included.
 3. Every case has all of its own tags, and no other case's.
 4. My text is never mistaken for a placeholder, a table divider or a line of its own.
 5. Cases that differ only in values are one scenario, with columns for just the values that vary.
-6. A table's columns line up.
+6. A table's columns line up, in an outline's examples and under a step.
+7. Every block and table comes back from the file exactly, on its own step, with its media type.
+8. Nothing in a block or a table can end it early, or be taken for a placeholder, a divider, a step or any other part of the file.
 
 ## Other rules
+- The file is Gherkin, with English keywords. `\u{…}` is added for just the text that Gherkin would lose, however ordinary: `I type {text}` with an empty value is `I type\u{20}`, and the tag "needs review" is `@needs\u{20}review`. No text is trimmed or refused.
+- Every case comes back as often as it was given, but grouping may change their order.
+- The file doesn't show where a pattern ends and a value begins, or that a table is whole. The folded feature keeps both.
+- No direction marks are added to right-to-left text, and no cell sticks out of its column, however long it is (README.md, Limits).
+- Literal text may look like a placeholder, so long as no column has that heading. `<b>{n}</b>` is written `<b><n></b>`.
 - A step that follows one of the same phase begins with "And". A scenario's first step never does, even after a background.
 - A column is headed by its slot's name, or by "value" if the slot has none. Slots share a column if they have the same name and the same value in every row.
-- A heading is numbered, as in "amount 2", if another column has it, or if it appears in angle brackets in the outline's cases or the background. Columns choose from left to right, so after two different `{player}` columns, a slot `{player 2}` is headed "player 2 2".
+- A heading is numbered, as in "amount 2", if another column has it, or if it appears in angle brackets in the outline's cases or the background, including their blocks and tables. Columns choose in reading order: a step's sentence, and then its block, or its table row by row. So after two different `{player}` columns, a slot `{player 2}` is headed "player 2 2".
 - Cases with the same structure and no value that varies are written as plain scenarios, one after another, and those with the same tags are together.
 - A case's tags keep their order and their repeats. So an outline has only the tags that all of its cases begin with.
 - If an outline's cases have different names, its title is what they all begin with, up to its last space, and the rest of each name is in a first column, "case". So "Taking out" and "Taking out more" give "Taking <case>".
+- A step of any phase may carry one block or one table, which is written under it, indented by six spaces.
+- A block is plain text, or a pattern with values. Plain text counts as a pattern with no slots. Its media type has only ASCII letters, digits and `+-./_`, and an empty one means that it has none.
+- A block is written between two `"""` lines, with its media type straight after the first. Each line feed starts a new line. An empty line has no indentation, and an empty block has no lines.
+- In a block, spaces and tabs stay as they are, and other characters are escaped as in the middle of a sentence. A `"""` that begins a line, after any white space, is written `\"\"\"`. A backslash that begins `\"\"\"` or `\u{` is written `\u{5c}`.
+- The white space before a block's `"""` is any of Unicode's, even a kind that's itself escaped. So a carriage return and `"""` are written `\u{d}\"\"\"`.
+- A table has one or more headings, which are literal text, and any number of rows. Its cells are values, unless it's marked as whole, which makes them literal text. It's escaped and aligned like an example table, to its own widths.
+- A block's malformed pattern or wrong count of values, a bad media type, a table with no headings, a row of the wrong length (numbered from 1) and a second block or table on one step fail with `InvalidStep`.
+- Blocks match if their media types and patterns do. Tables match if their headings, marks and numbers of rows do, and, for whole tables, their cells. In an outline, a value of theirs that varies is a placeholder, and one that doesn't is written in place.
+- A cell counts as a slot named by its heading, or as an unnamed slot if that heading couldn't be a slot's name.
