@@ -98,6 +98,45 @@ pub fn tag(text: Str) -> Text {
   out
 }
 
+// Begins and ends a block.
+pub const fence = `"""`
+
+const escaped_fence = `\"\"\"`
+
+// Escapes one line of a block. Gherkin doesn't trim those, but takes a fence after any white space
+// for the block's end.
+pub fn block_line(text: Str) -> Text {
+  start = leading_fence(text) else return block_text(text)
+  block_text(text[..start]) + escaped_fence + block_text(text[start + fence.size..])
+}
+
+// Returns the position of a fence that has only white space before it.
+fn leading_fence(text: Str) -> Size? {
+  start = try text.find('"')
+  if text.bytes[start..].starts_with(fence) and text[..start].chars.all(c => c.is_space()) {
+    start
+  } else {
+    none
+  }
+}
+
+fn block_text(text: Str) -> Text {
+  var out = "", at: Size = 0
+  for c in text.chars {
+    rest = text.bytes[at..]
+    looks_like_escape = rest.starts_with(`\u{`) or rest.starts_with(escaped_fence)
+    if looks_like_escape or (is_hidden(c) and c != '\t') {
+      add_code_point(edit out, c)
+    } else {
+      out.push_char(c)
+    }
+
+    at += c.utf8_size()
+  }
+
+  out
+}
+
 // Stands for a step's sentence or a tag that's empty, since Gherkin has no way to write those.
 pub const nothing = `\u{}`
 

@@ -24,6 +24,27 @@ test "a tag stays one tag" {
   expect tag("@a@b\\\n") == `\u{40}a\u{40}b\u{5c}\u{a}`
 }
 
+test "a block's line keeps its spaces and tabs, and what only looks like Gherkin" {
+  text = each("", " ", "\t a\t ", "\u{a0}a\u{a0}", "# a | @b", `a """`, `""`, `\"\"`, `\n\\`, "```")
+  expect block_line(text) == text
+}
+
+test "a block's line can't end the block" {
+  space = each("", "  ", "\t", " \u{a0}\u{3000}")
+  expect block_line(space + `"""`) == space + `\"\"\"`
+  expect block_line(space + `"""json """`) == space + `\"\"\"json """`
+  expect block_line(space + `""""""`) == space + `\"\"\""""`
+  expect block_line("\r" + `"""`) == `\u{d}\"\"\"`
+}
+
+test "a block's line escapes what would be lost or misread" {
+  expect block_line("a\r\u{0}\u{2028}\u{feff}") == `a\u{d}\u{0}\u{2028}\u{feff}`
+  expect block_line(`\u{20}`) == `\u{5c}u{20}`
+  expect block_line(`a \"\"\"`) == `a \u{5c}"\"\"`
+  expect block_line(`\"\"\"\"`) == `\u{5c}"\u{5c}"\"\"`
+  expect block_line(`"""\"\"\"`) == `\"\"\"\u{5c}"\"\"`
+}
+
 // The claims say that escaped text reads back, which it would if every character were escaped.
 test "no character is escaped that needn't be" {
   for code in 0..0x2_0000 {
@@ -31,6 +52,7 @@ test "no character is escaped that needn't be" {
     if c.is_unsafe_to_print() or c == '\u{feff}' { continue }
     text = "a{c}b"
     expect line(text) == text
+    expect block_line("{c}{text}{c}") == "{c}{text}{c}"
     expect (cell(text) == text) == (c is not '|' | '\\')
     expect (tag(text) == text) == (c is not '@' | '\\' and not c.is_space())
   }
