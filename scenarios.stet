@@ -6,6 +6,7 @@ pub module
 must not panic
 
 import ./reader/files { read_file }
+import ./src/attachments
 import ./src/cases
 import ./src/features
 import ./src/layout
@@ -17,6 +18,10 @@ pub type Step = cases.Step
 pub type Phase = cases.Phase
 pub type Pattern = patterns.Pattern
 pub type SlotName = patterns.SlotName
+
+pub type Attachment = attachments.Attachment
+pub type Block = attachments.Block
+pub type MediaType = attachments.MediaType
 
 pub type InvalidStep = cases.InvalidStep
 pub type StepProblem = cases.StepProblem

@@ -1,5 +1,6 @@
 // The test cases that a caller supplies.
 
+import ./attachments { Attachment, Block, MediaType }
 import ./patterns { Pattern, PatternProblem, interleaved }
 
 pub table Phase | keyword: Str {
@@ -8,14 +9,21 @@ pub table Phase | keyword: Str {
   outcome       | "Then"
 }
 
-pub data Step { phase: Phase, pattern: Pattern, values: List<Text> }
+pub data Step { phase: Phase, pattern: Pattern, values: List<Text>, attachment: Attachment? = none }
   where values.size == pattern.slots.size
 
 // Tags are given without their @.
 pub data Case { name: Text, tags: List<Text> = [], steps: List<Step> }
 
-pub type StepProblem = bad_pattern(PatternProblem) | wrong_value_count(ValueCount)
+pub type StepProblem =
+  | bad_pattern(PatternProblem)
+  | wrong_value_count(ValueCount)
+  | bad_media_type(Text)
+  | second_attachment
+
 pub data ValueCount { slots: Size, values: Size }
+
+// `pattern` is the block's if that's the one at fault, and otherwise the step's.
 pub data InvalidStep { pattern: Text, problem: StepProblem }
 
 pub InvalidStep is Shown {
@@ -27,6 +35,11 @@ pub InvalidStep is Shown {
         values = count.values.with_noun("value", "values")
         "the pattern \"{@pattern}\" has {slots}, but was given {values}"
       }
+      :bad_media_type(media_type) => {
+        rule = "a media type has only ASCII letters, digits and +-./_"
+        "the step \"{@pattern}\" can't have a block of type \"{media_type}\": {rule}"
+      }
+      :second_attachment => "the step \"{@pattern}\" already has a block or a table"
     }
   }
 }
@@ -37,6 +50,48 @@ pub fn Step.new(phase: Phase, pattern: Str, take values: List<Text> = []) -> Ste
   claim terminates
   claim if succeeds { result.is_made_from(phase, pattern, values) }
 
+  Step { phase, pattern: pattern_for(pattern, values), values }
+}
+
+// Returns the step with a block under it, whose text is taken as it is.
+pub fn Step.with_plain_block(take self, take text: Text, media_type: Str = "") -> Step
+    fails InvalidStep {
+  @carrying(:block(Block {
+    media_type: @checked_media_type(media_type),
+    pattern: Pattern.plain(text),
+    values: [],
+  }))
+}
+
+// Returns the step with a block under it, which has one value for each of its pattern's slots.
+pub fn Step.with_block(
+  take self,
+  pattern: Str,
+  take values: List<Text>,
+  media_type: Str = "",
+) -> Step fails InvalidStep {
+  @carrying(:block(Block {
+    media_type: @checked_media_type(media_type),
+    pattern: pattern_for(pattern, values),
+    values,
+  }))
+}
+
+fn Step.carrying(take self, take attachment: Attachment) -> Step fails InvalidStep {
+  if @attachment is not none { fail @refusal(:second_attachment) }
+  Step { ..self, attachment }
+}
+
+fn Step.checked_media_type(self, media_type: Str) -> MediaType fails InvalidStep {
+  MediaType.of(media_type) else fail @refusal(:bad_media_type(media_type))
+}
+
+fn Step.refusal(self, take problem: StepProblem) -> InvalidStep {
+  InvalidStep { pattern: @pattern.text(), problem }
+}
+
+// Parses a pattern that has to have a slot for each of these values.
+fn pattern_for(pattern: Str, values: [Text]) -> Pattern fails InvalidStep {
   parsed = Pattern.parse(pattern) catch problem {
     fail InvalidStep { pattern, problem: :bad_pattern(problem) }
   }
@@ -46,7 +101,7 @@ pub fn Step.new(phase: Phase, pattern: Str, take values: List<Text> = []) -> Ste
     fail InvalidStep { pattern, problem: :wrong_value_count(count) }
   }
 
-  Step { phase, pattern: parsed, values }
+  parsed
 }
 
 // Returns the pattern with the values in its slots.
@@ -59,5 +114,5 @@ pub fn Step.sentence(self) -> Text {
 pub spec fn Step.wording(self) -> List<u8> { interleaved(@pattern.literals, @values) }
 
 pub spec fn Step.is_made_from(self, phase: Phase, pattern: [u8], values: [Text]) -> Bool {
-  @phase == phase and @pattern.source() == pattern and @values == values
+  @phase == phase and @pattern.source() == pattern and @values == values and @attachment is none
 }

@@ -1,13 +1,28 @@
 // Sorts cases into groups. The groups are in the order of their first cases, and each keeps its
 // cases in order.
 
+import ./attachments { Attachment }
 import ./cases { Case, Phase }
 import ./patterns { Pattern }
+
+// All of an attachment but its values.
+type Form = block(Text, Pattern)
 
 // Whether two cases differ only in their values, names and tags.
 pub spec fn have_same_structure(a: Case, b: Case) -> Bool {
   a.steps.size == b.steps.size and every at, step in a.steps {
-    step.phase == b.steps[at].phase and step.pattern == b.steps[at].pattern
+    step.phase == b.steps[at].phase
+      and step.pattern == b.steps[at].pattern
+      and have_same_form(step.attachment, b.steps[at].attachment)
+  }
+}
+
+pub spec fn have_same_form(a: Attachment?, b: Attachment?) -> Bool {
+  match (a, b) {
+    (none, none) => true
+    (some(:block(one)), some(:block(other))) =>
+      one.media_type == other.media_type and one.pattern == other.pattern
+    else => false
   }
 }
 
@@ -37,11 +52,19 @@ pub fn gathered_by_tags(cases: [Case]) -> List<Case> {
   groups.values().flat_map(group => group)
 }
 
-fn structure(case: Case) -> List<(Phase, Pattern)> {
+fn structure(case: Case) -> List<(Phase, Pattern, Form?)> {
   claim result.size == case.steps.size
-  claim every at, step in case.steps { result[at] == (step.phase, step.pattern) }
+  claim every at, step in case.steps {
+    result[at] == (step.phase, step.pattern, form(step.attachment))
+  }
 
-  case.steps.map(step => (step.phase, step.pattern))
+  case.steps.map(step => (step.phase, step.pattern, form(step.attachment)))
+}
+
+fn form(attachment: Attachment?) -> Form? {
+  match try attachment {
+    :block(block) => :block(block.media_type, block.pattern)
+  }
 }
 
 proof fn groups_keep_all<K: Key>(cases: [Case], key: fn(Case) -> K, groups: Map<K, List<Case>>) {

@@ -6,7 +6,9 @@ import ../reader/files { Example, File, Reader, Scenario, read_file, reader_afte
 import ../reader/lines as reader { TableLine, read_body }
 import ../reader/placeholders { filled_in, has_no_bracket, mentions }
 import ../reader/rows { Row }
+import ./attachments { Attachment, Block }
 import ./cases { Case, Step }
+import ./escapes
 import ./features { Feature }
 import ./filling
 import ./grouping
@@ -162,7 +164,13 @@ fn texts_of(case: Case) -> List<Text> {
     any text in result { text == step.wording() }
   }
 
-  [case.name] + case.tags + case.steps.map(step => step.sentence())
+  var texts = [case.name] + case.tags
+  for step in case.steps {
+    texts.push(step.sentence())
+    if step.attachment is some(attachment) { texts.append(attachment.texts()) }
+  }
+
+  texts
 }
 
 fn shown_name(outline: Outline, heading_of: Map<Column, Text>) -> Text {
@@ -185,8 +193,7 @@ fn shown_step(outline: Outline, at: Size, heading_of: Map<Column, Text>) -> Step
     fills_back_as(result, outline.step_of(row, at), heading_of, row)
   }
 
-  Template { phase, pattern, arguments } = outline.steps[at]
-  step = Step { phase, pattern, values: arguments.map(argument => written(argument, heading_of)) }
+  step = outline.steps[at].filled(argument => written(argument, heading_of))
   prove every row in 0..outline.originals.size {
     fills_back_as(step, outline.step_of(row, at), heading_of, row)
   } by {
@@ -229,9 +236,28 @@ fn add_steps(edit out: Text, steps: [Step]) {
 
     keyword = if at > 0 and steps[at - 1].phase == step.phase { "And" } else { step.phase.keyword }
     add_line(edit out, "    ", step_line(keyword, step.sentence()))
+    if step.attachment is some(attachment) { add_attachment(edit out, attachment) }
     prove steps_as_read(steps[..at + 1])
       == steps_as_read(steps[..at]) + [promises.step_as_read(step)]
   }
+}
+
+fn add_attachment(edit out: Text, attachment: Attachment) {
+  match attachment {
+    :block(block) => add_block(edit out, block)
+  }
+}
+
+fn add_block(edit out: Text, block: Block) {
+  add_line(edit out, "      ", escapes.fence + block.media_type)
+  text = block.text()
+  if not text.is_empty() {
+    for line in text.split('\n') {
+      add_line(edit out, if line.is_empty() { "" } else { "      " }, escapes.block_line(line))
+    }
+  }
+
+  add_line(edit out, "      ", escapes.fence)
 }
 
 // Whether the file has the feature's title and background, and the cases of these outlines in

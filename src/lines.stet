@@ -17,8 +17,8 @@ pub table Section | keyword: Str {
 pub fn add_line(edit out: Text, indent: Str, body: Str) {
   spec before = reader_after(old out)
 
-  proved require is_indent(indent), is_body(body)
-  claim if before.place is not :lost {
+  proved require is_indent(indent), not body.has('\n')
+  claim if before.place is not :lost and is_body(body) {
     reader_after(out) == before.after(read_body(body, indent.size))
   }
 

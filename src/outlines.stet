@@ -1,6 +1,7 @@
 // Folds cases that differ only in values into one list of steps, with a column for each value that
 // varies.
 
+import ./attachments { Attachment, Block, MediaType }
 import ./cases { Case, Phase, Step }
 import ./grouping { have_same_structure }
 import ./patterns { Pattern, SlotName }
@@ -13,7 +14,16 @@ pub type Column { pub readonly slot: SlotName, pub readonly cells: List<Text> }
 pub type Argument = fixed(Text) | varying(Column)
 
 // A step whose values may depend on the row.
-pub data Template { phase: Phase, pattern: Pattern, arguments: List<Argument> }
+pub data Template {
+  phase: Phase,
+  pattern: Pattern,
+  arguments: List<Argument>,
+  attachment: AttachmentTemplate?,
+} where arguments.size == pattern.slots.size
+
+pub type AttachmentTemplate = block(BlockTemplate)
+
+pub data BlockTemplate { media_type: MediaType, pattern: Pattern, arguments: List<Argument> }
   where arguments.size == pattern.slots.size
 
 // Each case is a row. Its name is `name_start` followed by `name_end`, and its tags are `tags`
@@ -78,7 +88,7 @@ pub fn Outline.has_varying_values(self) -> Bool {
     every at in 0..@steps.size { @step_of(row, at) == @step_of(0, at) }
   }
 
-  @steps.any(step => step.arguments.any(argument => argument is :varying(_)))
+  @steps.any(step => any_varies(step.arguments) or any_varies(step.attached_arguments()))
 }
 
 // Returns the columns in the order in which they're used. Slots that have the same name, and the
@@ -97,17 +107,27 @@ pub fn Outline.columns(self) -> List<Column> {
       every argument in done.arguments { argument.is_in(columns) }
     }
 
-    spec before = columns
-    for slot, argument in step.arguments {
-      invariant every column in columns { column.cells.size == @row_tags.size }
-      invariant every column in before { columns.has(column) }
-      invariant every done in step.arguments[..slot] { done.is_in(columns) }
-
-      if argument is :varying(column) { columns.add(column) }
-    }
+    add_columns(edit columns, step.arguments)
+    add_columns(edit columns, step.attached_arguments())
   }
 
   columns.into_list()
+}
+
+fn add_columns(edit columns: Set<Column>, arguments: [Argument]) {
+  for argument in arguments {
+    if argument is :varying(column) { columns.add(column) }
+  }
+}
+
+fn any_varies(arguments: [Argument]) -> Bool { arguments.any(argument => argument is :varying(_)) }
+
+// Returns the arguments of what the step carries, in reading order.
+pub fn Template.attached_arguments(self) -> List<Argument> {
+  match @attachment {
+    none => []
+    some(:block(block)) => block.arguments
+  }
 }
 
 // Returns the whole words that every name begins with, and the space after them.
@@ -143,7 +163,24 @@ fn template(cases: [Case], at: Size) -> Template {
     argument(pattern.slots[slot], cases.map(case => case.steps[at].values[slot]))
   })
 
-  Template { phase, pattern, arguments }
+  Template { phase, pattern, arguments, attachment: attachment_template(cases, at) }
+}
+
+fn attachment_template(cases: [Case], at: Size) -> AttachmentTemplate? {
+  match try cases[0].steps[at].attachment {
+    :block(block) => {
+      arguments = List.filled_by(block.values.size, slot => {
+        argument(block.pattern.slots[slot], cases.map(case => block_value(case.steps[at], slot)))
+      })
+
+      :block(BlockTemplate { media_type: block.media_type, pattern: block.pattern, arguments })
+    }
+  }
+}
+
+fn block_value(step: Step, slot: Size) -> Text {
+  some(:block(block)) = step.attachment else never
+  block.values[slot]
 }
 
 fn argument(slot: SlotName, take cells: List<Text>) -> Argument {
@@ -176,7 +213,27 @@ fn Template.at(self, row: Size) -> Step {
     if @gives(row, step) { result == step }
   }
 
-  Step { phase: @phase, pattern: @pattern, values: @arguments.map(argument => argument.at(row)) }
+  @filled(argument => argument.at(row))
+}
+
+// Returns the step that has this text for each argument.
+pub fn Template.filled(self, text_of: pure fn(Argument) -> Text) -> Step {
+  Step {
+    phase: @phase,
+    pattern: @pattern,
+    values: @arguments.map(text_of),
+    attachment: @attachment.map(attachment => attachment.filled(text_of)),
+  }
+}
+
+fn AttachmentTemplate.filled(self, text_of: pure fn(Argument) -> Text) -> Attachment {
+  match self {
+    :block(block) => :block(Block {
+      media_type: block.media_type,
+      pattern: block.pattern,
+      values: block.arguments.map(text_of),
+    })
+  }
 }
 
 fn Argument.at(self, row: Size) -> Text {

@@ -65,6 +65,9 @@ pub fn Pattern.parse(source: Str) -> Pattern fails PatternProblem {
   Pattern { literals, slots }
 }
 
+// Returns the pattern that has just this text, and no slots.
+pub fn Pattern.plain(take text: Text) -> Pattern { Pattern { literals: [text], slots: [] } }
+
 // Returns the sentence that has these values in the slots.
 pub fn Pattern.fill(self, values: [Text]) -> Text {
   require values.size == @slots.size
@@ -77,6 +80,17 @@ pub fn Pattern.fill(self, values: [Text]) -> Text {
   }
 
   sentence
+}
+
+// Returns the text that this pattern is parsed from.
+pub fn Pattern.text(self) -> Text {
+  var text = ""
+  for at, literal in @literals {
+    text.add(literal.replace(`{`, `{{`).replace(`}`, `}}`))
+    if @slots.get(at) is some(name) { text.add("\{{name}}") }
+  }
+
+  text
 }
 
 // How a caller writes this pattern.

@@ -82,6 +82,7 @@ test "a pattern with any number of slots is accepted" (start: Text, parts: List<
   for at, (_, literal) in parts { source.add("\{{slots[at]}}{doubled(literal)}") }
   pattern = Pattern.parse(source)
   expect pattern.literals == [start] + parts.map(part => part.1) and pattern.slots == slots
+  expect pattern.text() == source
 }
 
 fn doubled(text: Str) -> Text { text.replace(`{`, `{{`).replace(`}`, `}}`) }
