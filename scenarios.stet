@@ -22,10 +22,12 @@ pub type SlotName = patterns.SlotName
 pub type Attachment = attachments.Attachment
 pub type Block = attachments.Block
 pub type MediaType = attachments.MediaType
+pub type Table = attachments.Table
 
 pub type InvalidStep = cases.InvalidStep
 pub type StepProblem = cases.StepProblem
 pub type ValueCount = cases.ValueCount
+pub type RowLength = cases.RowLength
 pub type PatternProblem = patterns.PatternProblem
 
 // Makes a setup step. Each {name} in the pattern takes the next value, and {{ and }} are literal

@@ -1,8 +1,8 @@
 // What a step may carry under its sentence.
 
-import ./patterns { Pattern }
+import ./patterns { Pattern, SlotName }
 
-pub type Attachment = block(Block)
+pub type Attachment = block(Block) | table(Table)
 
 // An empty media type means that the block has none.
 pub type MediaType = Text where it.bytes.all(is_media_type_byte)
@@ -11,13 +11,28 @@ pub type MediaType = Text where it.bytes.all(is_media_type_byte)
 pub data Block { media_type: MediaType, pattern: Pattern, values: List<Text> }
   where values.size == pattern.slots.size
 
+// The headings are literal text. The cells are values, unless the table is marked as whole.
+pub data Table { headings: List<Text>, rows: List<List<Text>>, is_whole: Bool }
+  where headings.size > 0 and rows.all(row => row.size == headings.size)
+
 // Returns the pattern with the values in its slots.
 pub fn Block.text(self) -> Text { @pattern.fill(@values) }
+
+// Returns the name of the slot that each column's cells count as.
+pub fn Table.slots(self) -> List<SlotName> {
+  @headings.map(heading => SlotName.of(heading) else "")
+}
+
+// Returns each column's heading, followed by its cells.
+pub fn Table.columns(self) -> List<List<Text>> {
+  List.filled_by(@headings.size, at => [@headings[at]] + @rows.map(row => row[at]))
+}
 
 // Returns all of its text in which a reader would fill in placeholders.
 pub fn Attachment.texts(self) -> List<Text> {
   match self {
     :block(block) => [block.text()]
+    :table(table) => table.headings + table.rows.flat_map(row => row)
   }
 }
 

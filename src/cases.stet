@@ -1,6 +1,6 @@
 // The test cases that a caller supplies.
 
-import ./attachments { Attachment, Block, MediaType }
+import ./attachments { Attachment, Block, MediaType, Table }
 import ./patterns { Pattern, PatternProblem, interleaved }
 
 pub table Phase | keyword: Str {
@@ -19,9 +19,14 @@ pub type StepProblem =
   | bad_pattern(PatternProblem)
   | wrong_value_count(ValueCount)
   | bad_media_type(Text)
+  | no_headings
+  | wrong_row_length(RowLength)
   | second_attachment
 
 pub data ValueCount { slots: Size, values: Size }
+
+// Rows are numbered from 1, and the headings aren't one of them.
+pub data RowLength { row: Size, cells: Size, headings: Size }
 
 // `pattern` is the block's if that's the one at fault, and otherwise the step's.
 pub data InvalidStep { pattern: Text, problem: StepProblem }
@@ -38,6 +43,12 @@ pub InvalidStep is Shown {
       :bad_media_type(media_type) => {
         rule = "a media type has only ASCII letters, digits and +-./_"
         "the step \"{@pattern}\" can't have a block of type \"{media_type}\": {rule}"
+      }
+      :no_headings => "the table of the step \"{@pattern}\" has no headings"
+      :wrong_row_length(length) => {
+        headings = length.headings.with_noun("heading", "headings")
+        cells = length.cells.with_noun("cell", "cells")
+        "the table of the step \"{@pattern}\" has {headings}, but row {length.row} has {cells}"
       }
       :second_attachment => "the step \"{@pattern}\" already has a block or a table"
     }
@@ -75,6 +86,23 @@ pub fn Step.with_block(
     pattern: pattern_for(pattern, values),
     values,
   }))
+}
+
+// Returns the step with a table under it. The cells of a table that's marked as whole are literal
+// text, so they never become an outline's columns.
+pub fn Step.with_table(
+  take self,
+  take headings: List<Text>,
+  take rows: List<List<Text>>,
+  is_whole: Bool = false,
+) -> Step fails InvalidStep {
+  if headings.is_empty() { fail @refusal(:no_headings) }
+  if rows.find_where(row => row.size != headings.size) is some(at) {
+    length = RowLength { row: at + 1, cells: rows[at].size, headings: headings.size }
+    fail @refusal(:wrong_row_length(length))
+  }
+
+  @carrying(:table(Table { headings, rows, is_whole }))
 }
 
 fn Step.carrying(take self, take attachment: Attachment) -> Step fails InvalidStep {

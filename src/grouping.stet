@@ -1,12 +1,12 @@
 // Sorts cases into groups. The groups are in the order of their first cases, and each keeps its
 // cases in order.
 
-import ./attachments { Attachment }
+import ./attachments { Attachment, Table }
 import ./cases { Case, Phase }
 import ./patterns { Pattern }
 
 // All of an attachment but its values.
-type Form = block(Text, Pattern)
+type Form = block(Text, Pattern) | table(List<Text>, Size) | whole_table(Table)
 
 // Whether two cases differ only in their values, names and tags.
 pub spec fn have_same_structure(a: Case, b: Case) -> Bool {
@@ -22,6 +22,10 @@ pub spec fn have_same_form(a: Attachment?, b: Attachment?) -> Bool {
     (none, none) => true
     (some(:block(one)), some(:block(other))) =>
       one.media_type == other.media_type and one.pattern == other.pattern
+    (some(:table(one)), some(:table(other))) => one.headings == other.headings
+      and one.is_whole == other.is_whole
+      and one.rows.size == other.rows.size
+      and (not one.is_whole or one.rows == other.rows)
     else => false
   }
 }
@@ -64,6 +68,8 @@ fn structure(case: Case) -> List<(Phase, Pattern, Form?)> {
 fn form(attachment: Attachment?) -> Form? {
   match try attachment {
     :block(block) => :block(block.media_type, block.pattern)
+    :table(table) if table.is_whole => :whole_table(table)
+    :table(table) => :table(table.headings, table.rows.size)
   }
 }
 

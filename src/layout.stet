@@ -6,7 +6,7 @@ import ../reader/files { Example, File, Reader, Scenario, read_file, reader_afte
 import ../reader/lines as reader { TableLine, read_body }
 import ../reader/placeholders { filled_in, has_no_bracket, mentions }
 import ../reader/rows { Row }
-import ./attachments { Attachment, Block }
+import ./attachments { Attachment, Block, Table }
 import ./cases { Case, Step }
 import ./escapes
 import ./features { Feature }
@@ -245,7 +245,12 @@ fn add_steps(edit out: Text, steps: [Step]) {
 fn add_attachment(edit out: Text, attachment: Attachment) {
   match attachment {
     :block(block) => add_block(edit out, block)
+    :table(table) => add_table(edit out, table)
   }
+}
+
+fn add_table(edit out: Text, table: Table) {
+  for line in tables.lines(table.columns()) { add_line(edit out, "      ", line) }
 }
 
 fn add_block(edit out: Text, block: Block) {

@@ -1,7 +1,7 @@
 // Folds cases that differ only in values into one list of steps, with a column for each value that
 // varies.
 
-import ./attachments { Attachment, Block, MediaType }
+import ./attachments { Attachment, Block, MediaType, Table }
 import ./cases { Case, Phase, Step }
 import ./grouping { have_same_structure }
 import ./patterns { Pattern, SlotName }
@@ -21,10 +21,13 @@ pub data Template {
   attachment: AttachmentTemplate?,
 } where arguments.size == pattern.slots.size
 
-pub type AttachmentTemplate = block(BlockTemplate)
+pub type AttachmentTemplate = block(BlockTemplate) | table(TableTemplate)
 
 pub data BlockTemplate { media_type: MediaType, pattern: Pattern, arguments: List<Argument> }
   where arguments.size == pattern.slots.size
+
+pub data TableTemplate { headings: List<Text>, rows: List<List<Argument>>, is_whole: Bool }
+  where headings.size > 0 and rows.all(row => row.size == headings.size)
 
 // Each case is a row. Its name is `name_start` followed by `name_end`, and its tags are `tags`
 // followed by its own in `row_tags`.
@@ -127,6 +130,7 @@ pub fn Template.attached_arguments(self) -> List<Argument> {
   match @attachment {
     none => []
     some(:block(block)) => block.arguments
+    some(:table(table)) => table.rows.flat_map(row => row)
   }
 }
 
@@ -175,12 +179,28 @@ fn attachment_template(cases: [Case], at: Size) -> AttachmentTemplate? {
 
       :block(BlockTemplate { media_type: block.media_type, pattern: block.pattern, arguments })
     }
+    :table(table) => {
+      // A whole table is the same in all of these cases, so none of its arguments varies.
+      slots = table.slots()
+      rows = List.filled_by(table.rows.size, row => {
+        List.filled_by(slots.size, slot => {
+          argument(slots[slot], cases.map(case => table_cell(case.steps[at], row, slot)))
+        })
+      })
+
+      :table(TableTemplate { headings: table.headings, rows, is_whole: table.is_whole })
+    }
   }
 }
 
 fn block_value(step: Step, slot: Size) -> Text {
   some(:block(block)) = step.attachment else never
   block.values[slot]
+}
+
+fn table_cell(step: Step, row: Size, slot: Size) -> Text {
+  some(:table(table)) = step.attachment else never
+  table.rows[row][slot]
 }
 
 fn argument(slot: SlotName, take cells: List<Text>) -> Argument {
@@ -232,6 +252,11 @@ fn AttachmentTemplate.filled(self, text_of: pure fn(Argument) -> Text) -> Attach
       media_type: block.media_type,
       pattern: block.pattern,
       values: block.arguments.map(text_of),
+    })
+    :table(table) => :table(Table {
+      headings: table.headings,
+      rows: table.rows.map(row => row.map(text_of)),
+      is_whole: table.is_whole,
     })
   }
 }

@@ -1,4 +1,4 @@
-// Lines up the columns of an examples table.
+// Lines up the columns of an outline's examples, or of a step's table.
 
 import unicode
 import ../reader/phrases { read_phrase }
