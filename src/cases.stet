@@ -9,8 +9,13 @@ pub table Phase | keyword: Str {
   outcome       | "Then"
 }
 
-pub data Step { phase: Phase, pattern: Pattern, values: List<Text>, attachment: Attachment? = none }
-  where values.size == pattern.slots.size
+// The attachment is boxed so that the many steps that have none stay small, and quick to copy.
+pub data Step {
+  phase: Phase,
+  pattern: Pattern,
+  values: List<Text>,
+  attachment: Box<Attachment>? = none,
+} where values.size == pattern.slots.size
 
 // Tags are given without their @.
 pub data Case { name: Text, tags: List<Text> = [], steps: List<Step> }
@@ -107,7 +112,7 @@ pub fn Step.with_table(
 
 fn Step.carrying(take self, take attachment: Attachment) -> Step fails InvalidStep {
   if @attachment is not none { fail @refusal(:second_attachment) }
-  Step { ..self, attachment }
+  Step { ..self, attachment: Box.of(attachment) }
 }
 
 fn Step.checked_media_type(self, media_type: Str) -> MediaType fails InvalidStep {

@@ -17,7 +17,7 @@ pub spec fn have_same_structure(a: Case, b: Case) -> Bool {
   }
 }
 
-pub spec fn have_same_form(a: Attachment?, b: Attachment?) -> Bool {
+pub spec fn have_same_form(a: Box<Attachment>?, b: Box<Attachment>?) -> Bool {
   match (a, b) {
     (none, none) => true
     (some(:block(one)), some(:block(other))) =>
@@ -56,7 +56,7 @@ pub fn gathered_by_tags(cases: [Case]) -> List<Case> {
   groups.values().flat_map(group => group)
 }
 
-fn structure(case: Case) -> List<(Phase, Pattern, Form?)> {
+fn structure(case: Case) -> List<(Phase, Pattern, Box<Form>?)> {
   claim result.size == case.steps.size
   claim every at, step in case.steps {
     result[at] == (step.phase, step.pattern, form(step.attachment))
@@ -65,12 +65,12 @@ fn structure(case: Case) -> List<(Phase, Pattern, Form?)> {
   case.steps.map(step => (step.phase, step.pattern, form(step.attachment)))
 }
 
-fn form(attachment: Attachment?) -> Form? {
-  match try attachment {
+fn form(attachment: Box<Attachment>?) -> Box<Form>? {
+  Box.of(match try attachment {
     :block(block) => :block(block.media_type, block.pattern)
     :table(table) if table.is_whole => :whole_table(table)
     :table(table) => :table(table.headings, table.rows.size)
-  }
+  })
 }
 
 proof fn groups_keep_all<K: Key>(cases: [Case], key: fn(Case) -> K, groups: Map<K, List<Case>>) {

@@ -236,7 +236,7 @@ fn add_steps(edit out: Text, steps: [Step]) {
 
     keyword = if at > 0 and steps[at - 1].phase == step.phase { "And" } else { step.phase.keyword }
     add_line(edit out, "    ", step_line(keyword, step.sentence()))
-    if step.attachment is some(attachment) { add_attachment(edit out, attachment) }
+    if step.attachment is some(attachment) { add_attachment(edit out, attachment.value) }
     prove steps_as_read(steps[..at + 1])
       == steps_as_read(steps[..at]) + [promises.step_as_read(step)]
   }

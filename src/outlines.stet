@@ -18,7 +18,7 @@ pub data Template {
   phase: Phase,
   pattern: Pattern,
   arguments: List<Argument>,
-  attachment: AttachmentTemplate?,
+  attachment: Box<AttachmentTemplate>?,
 } where arguments.size == pattern.slots.size
 
 pub type AttachmentTemplate = block(BlockTemplate) | table(TableTemplate)
@@ -167,11 +167,14 @@ fn template(cases: [Case], at: Size) -> Template {
     argument(pattern.slots[slot], cases.map(case => case.steps[at].values[slot]))
   })
 
-  Template { phase, pattern, arguments, attachment: attachment_template(cases, at) }
+  attachment =
+    cases[0].steps[at].attachment.map(first => Box.of(attachment_template(first.value, cases, at)))
+  Template { phase, pattern, arguments, attachment }
 }
 
-fn attachment_template(cases: [Case], at: Size) -> AttachmentTemplate? {
-  match try cases[0].steps[at].attachment {
+// `first` is what the first case's step carries.
+fn attachment_template(first: Attachment, cases: [Case], at: Size) -> AttachmentTemplate {
+  match first {
     :block(block) => {
       arguments = List.filled_by(block.values.size, slot => {
         argument(block.pattern.slots[slot], cases.map(case => block_value(case.steps[at], slot)))
@@ -242,7 +245,7 @@ pub fn Template.filled(self, text_of: pure fn(Argument) -> Text) -> Step {
     phase: @phase,
     pattern: @pattern,
     values: @arguments.map(text_of),
-    attachment: @attachment.map(attachment => attachment.filled(text_of)),
+    attachment: @attachment.map(attachment => Box.of(attachment.filled(text_of))),
   }
 }
 
