@@ -1,8 +1,8 @@
 // The claims allow any file that reads back as its cases. These tests check the choices that they
 // leave open, against plain models of the rules in README.md and NOTES.md.
 
-import scenarios { Case }
-import ./reader { ReadScenario, read_feature }
+import scenarios { Case, SlotName, Step }
+import ./reader { ReadScenario, outside_blocks, read_feature }
 import ./samples { Scale, sample_cases }
 
 // An outline as the file has it, and the cases of its rows.
@@ -45,8 +45,9 @@ test "an outline has the title, the columns and the headings of a plain model" (
 test "a step never repeats the keyword that And could stand for" (extra: List<Text>) {
   set_time_limit(120s)
   var previous = ""
-  for line in scenarios.write("Samples", sample_cases(extra, each(Scale.all))).lines() {
+  for line in outside_blocks(scenarios.write("Samples", sample_cases(extra, each(Scale.all)))) {
     word = line.trim().cut(' ').0
+    if word == "|" { continue }
     if word is "Given" | "When" | "Then" { expect word != previous }
     if word != "And" { previous = word }
   }
@@ -90,19 +91,46 @@ fn model_columns(cases: [Case]) -> List<Column> {
   ]
 
   for at, step in cases[0].steps {
-    for position, slot in step.pattern.slots {
-      columns.push_unique(Column {
-        slot,
-        cells: cases.map(case => case.steps[at].values[position]),
-      })
+    rows = cases.map(case => slot_values(case.steps[at]))
+    for position, (slot, _) in slot_values(step) {
+      columns.push_unique(Column { slot, cells: rows.map(row => row[position].1) })
     }
   }
 
   columns.filter(column => column.cells.any(cell => cell != column.cells[0]))
 }
 
+// Returns each of a step's values with its slot's name, in reading order.
+fn slot_values(step: Step) -> List<(Text, Text)> {
+  var values = List<(Text, Text)>()
+  for at, value in step.values { values.push((step.pattern.slots[at], value)) }
+  if step.attachment is some(:block(block)) {
+    for at, value in block.values { values.push((block.pattern.slots[at], value)) }
+  }
+
+  if step.attachment is some(:table(table)) and not table.is_whole {
+    for row in table.rows {
+      for at, heading in table.headings {
+        values.push((if SlotName.of(heading) is none { "" } else { heading }, row[at]))
+      }
+    }
+  }
+
+  values
+}
+
+fn step_text(step: Step) -> Text {
+  carried = match step.attachment {
+    none => ""
+    some(:block(block)) => block.text()
+    some(:table(table)) => ([table.headings] + table.rows).map(row => row.join("\n")).join("\n")
+  }
+
+  "{step.sentence()}\n{carried}"
+}
+
 fn model_headings(columns: [Column], cases: [Case]) -> List<Text> {
-  texts = cases.flat_map(case => [case.name] + case.tags + case.steps.map(step => step.sentence()))
+  texts = cases.flat_map(case => [case.name] + case.tags + case.steps.map(step_text))
   all_text = texts.join("\n")
   var headings = List<Text>()
   for column in columns {

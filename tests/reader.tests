@@ -3,8 +3,14 @@
 
 import unicode
 
-// A case as the reader of a file sees it. Each step is "Given", "When" or "Then", and a sentence.
-pub data ReadCase { name: Text, tags: List<Text>, steps: List<(Text, Text)> }
+// A case as the reader of a file sees it.
+pub data ReadCase { name: Text, tags: List<Text>, steps: List<ReadStep> }
+
+// The keyword is "Given", "When" or "Then".
+pub data ReadStep { keyword: Text, sentence: Text, carried: Carried }
+
+// A block has a media type and a text. A table's first row is its headings.
+pub type Carried = nothing | block(Text, Text) | table(List<List<Text>>)
 
 // A scenario's cases. The other fields are an outline's, and are empty for a plain scenario.
 pub data ReadScenario {
@@ -16,13 +22,12 @@ pub data ReadScenario {
   rows: List<List<Text>> = [],
 }
 
-pub data ReadFeature { title: Text, background: List<(Text, Text)>, scenarios: List<ReadScenario> }
+pub data ReadFeature { title: Text, background: List<ReadStep>, scenarios: List<ReadScenario> }
 
 pub fn ReadFeature.cases(self) -> List<ReadCase> { @scenarios.flat_map(scenario => scenario.cases) }
 
 pub fn read_feature(text: Str) -> ReadFeature {
-  var lines = text.split_in(line_breaks).map(line => Text.from_chars(trim(line).char_list()))
-  lines.retain(line => not line.is_empty())
+  var lines = significant_lines(text)
   lines.reverse()
 
   title = read_heading(edit lines, "Feature:") else panic("the first line isn't the feature's")
@@ -54,6 +59,35 @@ pub fn read_feature(text: Str) -> ReadFeature {
   ReadFeature { title, background, scenarios }
 }
 
+// Returns the lines that aren't blank, trimmed. A block's lines just lose its indentation, and are
+// marked with a > so that nothing else takes them for its own.
+fn significant_lines(text: Str) -> List<Text> {
+  var lines = List<Text>(), is_in_block = false
+  for line in text.split_in(line_breaks) {
+    if trim(line).starts_with(`"""`) {
+      is_in_block = not is_in_block
+      lines.push(line.strip_prefix("      ") else panic("a fence isn't indented"))
+    } else if is_in_block {
+      expect line.is_empty() or (line.starts_with("      ") and line.size > 6)
+      lines.push(">" + line.trim_prefix("      "))
+    } else if not trim(line).is_empty() {
+      lines.push(trim(line))
+    }
+  }
+
+  lines
+}
+
+// Returns the file's lines as they're written, apart from those of its blocks.
+pub fn outside_blocks(text: Str) -> List<Text> {
+  var lines = List<Text>()
+  for at, run in text.lines().split_where(line => line.starts_with(`      """`)) {
+    if at % 2 == 0 { lines.append(run.map(line => copy line)) }
+  }
+
+  lines
+}
+
 fn has_examples_next(lines: [Text]) -> Bool {
   lines.last_where(line => not line.starts_with("@")) == "Examples:"
 }
@@ -70,10 +104,21 @@ fn read_examples(edit lines: List<Text>, outline: ReadCase, edit scenario: ReadS
   while read_row(edit lines) is some(cells) {
     expect cells.size == headings.size
     name = substitute(outline.name, headings, cells)
-    steps = outline.steps.map(((keyword, text)) => (keyword, substitute(text, headings, cells)))
+    steps = outline.steps.map(step => filled_step(step, headings, cells))
     scenario.cases.push(ReadCase { name, tags, steps })
     scenario.rows.push(cells)
   }
+}
+
+fn filled_step(step: ReadStep, headings: [Text], cells: [Text]) -> ReadStep {
+  carried: Carried = match step.carried {
+    :nothing => :nothing
+    :block(media_type, text) =>
+      :block(substitute(media_type, headings, cells), substitute(text, headings, cells))
+    :table(rows) => :table(rows.map(row => row.map(cell => substitute(cell, headings, cells))))
+  }
+
+  ReadStep { keyword: step.keyword, sentence: substitute(step.sentence, headings, cells), carried }
 }
 
 // Like Cucumber, this fills in one column after another, so it looks for placeholders in values
@@ -139,16 +184,38 @@ fn read_tags(edit lines: List<Text>) -> List<Text> {
   })
 }
 
-fn read_steps(edit lines: List<Text>) -> List<(Text, Text)> {
-  var steps = List<(Text, Text)>()
+fn read_steps(edit lines: List<Text>) -> List<ReadStep> {
+  var steps = List<ReadStep>()
   while lines.last() is some(line) and line.cut(' ').0 is "Given" | "When" | "Then" | "And" {
     word: Text = line.cut(' ').0
-    keyword = if word == "And" { steps[steps.size - 1].0 } else { word }
+    keyword = if word == "And" { steps[steps.size - 1].keyword } else { word }
     sentence = read_line(edit lines, "{word} ") else panic("a step has no sentence")
-    steps.push((keyword, unescape(sentence)))
+    steps.push(ReadStep {
+      keyword,
+      sentence: unescape(sentence),
+      carried: read_carried(edit lines),
+    })
   }
 
   steps
+}
+
+fn read_carried(edit lines: List<Text>) -> Carried {
+  if read_line(edit lines, `"""`) is some(media_type) {
+    var texts = List<Text>()
+    while lines.pop() is some(line) and line != `"""` {
+      written = line.strip_prefix(">") else panic("a block isn't closed")
+
+      // Gherkin undoes its own escape first. Only a block may have a tab in it.
+      texts.push(written.replace(`\"\"\"`, `"""`).split('\t').map(unescape).join("\t"))
+    }
+
+    return :block(media_type, texts.join("\n"))
+  }
+
+  var rows = List<List<Text>>()
+  while read_row(edit lines) is some(row) { rows.push(row) }
+  if rows.is_empty() { :nothing } else { :table(rows) }
 }
 
 fn unescape(text: Str) -> Text {

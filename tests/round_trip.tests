@@ -1,6 +1,6 @@
 import scenarios { Case, Step }
 import unicode
-import ./reader { ReadCase, read_feature }
+import ./reader { Carried, ReadCase, ReadStep, outside_blocks, read_feature }
 import ./samples { Scale, sample_cases }
 
 test "reading the file gives back every case" (title: Text, extra: List<Text>) {
@@ -39,12 +39,18 @@ test "a file of any size has the scenarios that a plain model gives" (extra: Lis
   }
 }
 
-test "all of an outline's tables line up, at any size" (extra: List<Text>) {
+test "each step's table lines up, and so do all of an outline's, at any size" (extra: List<Text>) {
   set_time_limit(120s)
   text = scenarios.write("Samples", sample_cases(extra, each(Scale.all)))
-  for scenario in text.split_text("\n  Scenario") {
-    widths = scenario.lines().filter(line => line.trim().starts_with("|")).map(cell_widths)
-    expect widths.all(row => row == widths[0])
+
+  // An outline's tables have no step between them.
+  for part in outside_blocks(text)
+      .split_where(line => line.trim().cut(' ').0 is "Given" | "When" | "Then" | "And") {
+    examples_start = part.find("    Examples:") else part.size
+    for lines in [part[..examples_start], part[examples_start..]] {
+      widths = lines.filter(line => line.trim().starts_with("|")).map(cell_widths)
+      expect widths.all(row => row == widths[0] and row[0] == 6)
+    }
   }
 }
 
@@ -89,8 +95,23 @@ fn model_scenarios(cases: [Case]) -> List<List<Case>> {
 
 fn is_like(a: Case, b: Case) -> Bool {
   a.steps.size == b.steps.size and every at, step in a.steps {
-    step.phase == b.steps[at].phase and step.pattern == b.steps[at].pattern
+    step.phase == b.steps[at].phase
+      and step.pattern == b.steps[at].pattern
+      and carry_alike(step, b.steps[at])
   }
+}
+
+fn carry_alike(a: Step, b: Step) -> Bool {
+  if a.attachment is some(:block(one)) and b.attachment is some(:block(other)) {
+    return one.media_type == other.media_type and one.pattern == other.pattern
+  }
+
+  if a.attachment is some(:table(one)) and b.attachment is some(:table(other)) {
+    if one.is_whole or other.is_whole { return one == other }
+    return one.headings == other.headings and one.rows.size == other.rows.size
+  }
+
+  a.attachment is none and b.attachment is none
 }
 
 fn is_reordering<T: Equal>(a: [T], b: [T]) -> Bool {
@@ -102,12 +123,18 @@ fn as_read(case: Case) -> ReadCase {
   ReadCase { name: case.name, tags: case.tags, steps: case.steps.map(as_read_step) }
 }
 
-fn as_read_step(step: Step) -> (Text, Text) {
+fn as_read_step(step: Step) -> ReadStep {
   keyword = match step.phase {
     :setup => "Given"
     :action => "When"
     :outcome => "Then"
   }
 
-  (keyword, step.sentence())
+  carried: Carried = match step.attachment {
+    none => :nothing
+    some(:block(block)) => :block(block.media_type, block.text())
+    some(:table(table)) => :table([table.headings] + table.rows)
+  }
+
+  ReadStep { keyword, sentence: step.sentence(), carried }
 }

@@ -33,14 +33,30 @@ const fragments: List<Text> = [
   "@",
   "#",
   "Then ",
+  `"`,
+  `"""`,
+  `\"`,
+  `\"\"\"`,
   "日本",
   "e\u{301}",
 ]
 
 const slots: List<Text> = [`{a}`, `{a}`, `{b}`, `{a 2}`, `{case}`, `{}`, `{Café_No-1}`]
 
+const media_types: List<Text> = ["", "json", "application/ld+json"]
+
 // A pattern, and how many values it takes.
-data Phrase { phase: Phase, pattern: Text, slot_count: Int }
+data Wording { pattern: Text, slot_count: Int }
+
+// All of a step but its values.
+data Phrase { phase: Phase, sentence: Wording, carried: Carried }
+
+type Carried =
+  | nothing
+  | plain_block(Text, Text)
+  | block(Wording, Text)
+  | table(List<Text>, Int)
+  | whole_table(List<Text>, List<List<Text>>)
 
 // The most that a sample has of each thing. `steps` limits the opening steps and the rest apart.
 pub table Scale | cases: Int | steps: Int | slots: Int | tags: Int {
@@ -52,7 +68,13 @@ pub table Scale | cases: Int | steps: Int | slots: Int | tags: Int {
 // `extra` is any other text that they may use.
 pub fn sample_cases(extra: [Text], scale: Scale = :small) -> List<Case> {
   texts = List.filled_by(1 + Sim.below(4), _ => sample_text()) + copy extra.first_items(2)
-  phrases = List.filled_by(1 + Sim.below(3), _ => sample_phrase(scale))
+  var phrases = List.filled_by(1 + Sim.below(3), _ => sample_phrase(scale))
+
+  // Some steps differ only in what they carry.
+  for _ in 0..up_to(2) {
+    phrases.push(Phrase { ..pick(phrases), carried: sample_carried(scale) })
+  }
+
   opening = List.filled_by(up_to(scale.steps), _ => sample_step(pick(phrases), texts))
   shapes = List.filled_by(1 + Sim.below(3), _ => {
     List.filled_by(up_to(scale.steps), _ => pick(phrases))
@@ -75,15 +97,44 @@ fn sample_text() -> Text { List.filled_by(Sim.below(4), _ => pick(fragments)).jo
 
 fn sample_literal() -> Text { sample_text().replace(`{`, `{{`).replace(`}`, `}}`) }
 
-fn sample_phrase(scale: Scale) -> Phrase {
+fn sample_wording(scale: Scale) -> Wording {
   slot_count = up_to(scale.slots)
   var pattern = sample_literal()
   for _ in 0..slot_count { pattern.add(pick(slots) + sample_literal()) }
-  Phrase { phase: pick<Phase>([:setup, :setup, :action, :outcome]), pattern, slot_count }
+  Wording { pattern, slot_count }
+}
+
+fn sample_phrase(scale: Scale) -> Phrase {
+  Phrase {
+    phase: pick<Phase>([:setup, :setup, :action, :outcome]),
+    sentence: sample_wording(scale),
+    carried: if Sim.below(2) == 0 { :nothing } else { sample_carried(scale) },
+  }
+}
+
+fn sample_carried(scale: Scale) -> Carried {
+  headings = List.filled_by(1 + up_to(2), _ => sample_text())
+  match Sim.below(4) {
+    0 => :plain_block(List.filled_by(up_to(3), _ => sample_text()).join("\n"), pick(media_types))
+    1 => :block(sample_wording(scale), pick(media_types))
+    2 => :table(headings, up_to(2))
+    else => :whole_table(headings, List.filled_by(up_to(2), _ => headings.map(_ => sample_text())))
+  }
 }
 
 fn sample_step(phrase: Phrase, texts: [Text]) -> Step {
-  Step.new(phrase.phase, phrase.pattern, List.filled_by(phrase.slot_count, _ => pick(texts)))
+  step = Step.new(phrase.phase, phrase.sentence.pattern, picks(texts, phrase.sentence.slot_count))
+  match phrase.carried {
+    :nothing => step
+    :plain_block(text, media_type) => step.with_plain_block(text, media_type)
+    :block(wording, media_type) =>
+      step.with_block(wording.pattern, picks(texts, wording.slot_count), media_type)
+    :table(headings, row_count) =>
+      step.with_table(headings, List.filled_by(row_count, _ => picks(texts, headings.size)))
+    :whole_table(headings, rows) => step.with_table(headings, rows, is_whole: true)
+  }
 }
+
+fn picks(texts: [Text], count: Int) -> List<Text> { List.filled_by(count, _ => pick(texts)) }
 
 fn pick<T: Copy>(choices: [T]) -> T { choices[Sim.below(choices.size)] }
