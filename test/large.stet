@@ -81,18 +81,12 @@ fn many_columns() -> List<Case> {
 
 fn many_columns_text() -> Text {
   var background = "    Given shelf 0\n", steps = "    When <n>\n"
-  var headings = "| n |", first = "| 0 |", second = "| 1 |"
   for n in 1..size {
-    heading = "n {n + 1}"
     background.add("    And shelf {n}\n")
-    steps.add("    And <{heading}>\n")
-    headings.add(" {heading} |")
-    first.add(" {padded(n, heading.size)} |")
-    second.add(" {padded(n + 1, heading.size)} |")
+    steps.add("    And <{numbered(n)}>\n")
   }
 
-  table = "    Examples:\n      {headings}\n      {first}\n      {second}\n"
-  "\n  Background:\n{background}\n  Scenario Outline: Sale\n{steps}\n{table}"
+  "\n  Background:\n{background}\n  Scenario Outline: Sale\n{steps}\n{counting()}"
 }
 
 fn long_values() -> List<Case> {
@@ -103,6 +97,91 @@ fn long_values_text() -> Text {
   cells: List<Text> = ["text", "<".repeat(size * 50), `\|`.repeat(size * 50)]
   rows = cells.map(cell => "      | {cell.pad_end(size * 100)} |\n")
   "\n  Scenario Outline: Sale\n    When <text>\n\n    Examples:\n{rows.join("")}"
+}
+
+const fence = `"""`
+
+fn long_block() -> List<Case> {
+  pattern = "{fence} \{n}\n".repeat(size)
+  List.filled_by(2, row => {
+    values = List.filled_by(size, n => "{n + row}")
+    Case { name: "Sale", steps: [when("I send").with_block(pattern, values)] }
+  })
+}
+
+fn long_block_text() -> Text {
+  var lines = ""
+  for n in 0..size { lines.add(`      \"\"\" ` + "<{numbered(n)}>\n") }
+  "\n  Scenario Outline: Sale\n    When I send\n      {fence}\n{lines}\n      {fence}\n\n{counting()}"
+}
+
+fn long_table() -> List<Case> {
+  List.filled_by(2, row => {
+    rows = List<List<Text>>.filled_by(size, n => ["hat", "{n + row}"])
+    Case { name: "Sale", steps: [when("I buy").with_table(["item", "n"], rows)] }
+  })
+}
+
+fn long_table_text() -> Text {
+  var lines = "      | item | n          |\n"
+  for n in 0..size {
+    lines.add("      | hat  | {"<{numbered(n)}>".pad_end(10)} |\n")
+  }
+
+  "\n  Scenario Outline: Sale\n    When I buy\n{lines}\n{counting()}"
+}
+
+fn wide_table() -> List<Case> {
+  List.filled_by(2, row => {
+    cells = List.filled_by(size, n => "{n + row}")
+    Case { name: "Sale", steps: [when("I buy").with_table(List.filled(size, "n"), [cells])] }
+  })
+}
+
+fn wide_table_text() -> Text {
+  var headings = "|", cells = "|"
+  for n in 0..size {
+    headings.add(" {"n".pad_end(numbered(n).size + 2)} |")
+    cells.add(" <{numbered(n)}> |")
+  }
+
+  "\n  Scenario Outline: Sale\n    When I buy\n      {headings}\n      {cells}\n\n{counting()}"
+}
+
+fn many_whole_tables() -> List<Case> {
+  List.filled_by(size, n => Case {
+    name: "Sale",
+    steps: [when("I buy").with_table(["n"], [["{n}"]], is_whole: true)],
+  })
+}
+
+fn many_whole_tables_text() -> Text {
+  var text = ""
+  for n in 0..size {
+    text.add(
+      "\n  Scenario: Sale\n    When I buy\n      | {"n".pad_end("{n}".size)} |\n      | {n} |\n"
+    )
+  }
+
+  text
+}
+
+// The heading of a column, among many whose slots are all named n.
+fn numbered(at: Int) -> Text {
+  if at == 0 { "n" } else { "n {at + 1}" }
+}
+
+// The examples for such columns, whose first row counts from 0 and whose second counts from 1.
+fn counting() -> Text {
+  var headings = "|", first = "|", second = "|"
+  for n in 0..size {
+    heading = numbered(n)
+    headings.add(" {heading} |")
+    first.add(" {padded(n, heading.size)} |")
+    second.add(" {padded(n + 1, heading.size)} |")
+  }
+
+  "    Examples:\n      {headings}\n      {first}\n      {second}\n"
 }
 
 fn padded(n: Int, width: Int) -> Text { "{n}".pad_end(width) }
@@ -124,4 +203,8 @@ fn main() {
   check("tags", many_tags(), many_tags_text())
   check("columns", many_columns(), many_columns_text())
   check("values", long_values(), long_values_text())
+  check("block", long_block(), long_block_text())
+  check("long table", long_table(), long_table_text())
+  check("wide table", wide_table(), wide_table_text())
+  check("whole tables", many_whole_tables(), many_whole_tables_text())
 }
