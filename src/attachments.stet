@@ -1,6 +1,6 @@
 // What a step may carry under its sentence.
 
-import ./patterns { Pattern, SlotName }
+import ./patterns { Pattern, SlotName, interleaved }
 
 pub type Attachment = block(Block) | table(Table)
 
@@ -13,10 +13,16 @@ pub data Block { media_type: MediaType, pattern: Pattern, values: List<Text> }
 
 // The headings are literal text. The cells are values, unless the table is marked as whole.
 pub data Table { headings: List<Text>, rows: List<List<Text>>, is_whole: Bool }
-  where headings.size > 0 and rows.all(row => row.size == headings.size)
+  where headings.size > 0 and every row in rows { row.size == headings.size }
 
 // Returns the pattern with the values in its slots.
-pub fn Block.text(self) -> Text { @pattern.fill(@values) }
+pub fn Block.text(self) -> Text {
+  claim result == @wording()
+
+  @pattern.fill(@values)
+}
+
+pub spec fn Block.wording(self) -> List<u8> { interleaved(@pattern.literals, @values) }
 
 // Returns the name of the slot that each column's cells count as.
 pub fn Table.slots(self) -> List<SlotName> {
@@ -25,6 +31,13 @@ pub fn Table.slots(self) -> List<SlotName> {
 
 // Returns each column's heading, followed by its cells.
 pub fn Table.columns(self) -> List<List<Text>> {
+  claim result.size == @headings.size
+  claim every at, column in result {
+    column.size == @rows.size + 1
+      and column[0] == @headings[at]
+      and every row, cells in @rows { column[row + 1] == cells[at] }
+  }
+
   List.filled_by(@headings.size, at => [@headings[at]] + @rows.map(row => row[at]))
 }
 
@@ -38,4 +51,8 @@ pub fn Attachment.texts(self) -> List<Text> {
 
 fn is_media_type_byte(byte: u8) -> Bool {
   byte is 'a'..='z' | 'A'..='Z' | '0'..='9' | '+' | '-' | '.' | '/' | '_'
+}
+
+pub spec fn is_media_type(text: [u8]) -> Bool {
+  every byte in text { byte.is_letter() or byte.is_digit() or "+-./_".has(byte) }
 }

@@ -72,6 +72,14 @@ pub fn Step.new(phase: Phase, pattern: Str, take values: List<Text> = []) -> Ste
 // Returns the step with a block under it, whose text is taken as it is.
 pub fn Step.with_plain_block(take self, take text: Text, media_type: Str = "") -> Step
     fails InvalidStep {
+  claim fails == (old @attachment is not none or not attachments.is_media_type(media_type))
+  claim if succeeds {
+    result.has_sentence_of(old self)
+      and result.attachment is some(:block(block))
+      and block.media_type == media_type
+      and block.pattern.literals == [old text]
+  }
+
   @carrying(:block(Block {
     media_type: @checked_media_type(media_type),
     pattern: Pattern.plain(text),
@@ -86,6 +94,15 @@ pub fn Step.with_block(
   take values: List<Text>,
   media_type: Str = "",
 ) -> Step fails InvalidStep {
+  claim if old @attachment is not none or not attachments.is_media_type(media_type) { fails }
+  claim if succeeds {
+    result.has_sentence_of(old self)
+      and result.attachment is some(:block(block))
+      and block.media_type == media_type
+      and block.pattern.source() == pattern
+      and block.values == old values
+  }
+
   @carrying(:block(Block {
     media_type: @checked_media_type(media_type),
     pattern: pattern_for(pattern, values),
@@ -101,6 +118,18 @@ pub fn Step.with_table(
   take rows: List<List<Text>>,
   is_whole: Bool = false,
 ) -> Step fails InvalidStep {
+  claim fails
+    == (old @attachment is not none
+      or old headings.size == 0
+      or any row in old rows { row.size != old headings.size })
+  claim if succeeds {
+    result.has_sentence_of(old self)
+      and result.attachment is some(:table(table))
+      and table.headings == old headings
+      and table.rows == old rows
+      and table.is_whole == is_whole
+  }
+
   if headings.is_empty() { fail @refusal(:no_headings) }
   if rows.find_where(row => row.size != headings.size) is some(at) {
     length = RowLength { row: at + 1, cells: rows[at].size, headings: headings.size }
@@ -148,4 +177,8 @@ pub spec fn Step.wording(self) -> List<u8> { interleaved(@pattern.literals, @val
 
 pub spec fn Step.is_made_from(self, phase: Phase, pattern: [u8], values: [Text]) -> Bool {
   @phase == phase and @pattern.source() == pattern and @values == values and @attachment is none
+}
+
+pub spec fn Step.has_sentence_of(self, other: Step) -> Bool {
+  @phase == other.phase and @pattern == other.pattern and @values == other.values
 }

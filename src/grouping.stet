@@ -2,7 +2,7 @@
 // cases in order.
 
 import ./attachments { Attachment, Table }
-import ./cases { Case, Phase }
+import ./cases { Case, Phase, Step }
 import ./patterns { Pattern }
 
 // All of an attachment but its values.
@@ -13,16 +13,23 @@ pub spec fn have_same_structure(a: Case, b: Case) -> Bool {
   a.steps.size == b.steps.size and every at, step in a.steps {
     step.phase == b.steps[at].phase
       and step.pattern == b.steps[at].pattern
-      and have_same_form(step.attachment, b.steps[at].attachment)
+      and carry_alike(step, b.steps[at])
   }
 }
 
-pub spec fn have_same_form(a: Box<Attachment>?, b: Box<Attachment>?) -> Bool {
-  match (a, b) {
+spec fn carry_alike(a: Step, b: Step) -> Bool {
+  match (a.attachment, b.attachment) {
     (none, none) => true
-    (some(:block(one)), some(:block(other))) =>
+    (some(one), some(other)) => have_same_form(one.value, other.value)
+    else => false
+  }
+}
+
+pub spec fn have_same_form(a: Attachment, b: Attachment) -> Bool {
+  match (a, b) {
+    (:block(one), :block(other)) =>
       one.media_type == other.media_type and one.pattern == other.pattern
-    (some(:table(one)), some(:table(other))) => one.headings == other.headings
+    (:table(one), :table(other)) => one.headings == other.headings
       and one.is_whole == other.is_whole
       and one.rows.size == other.rows.size
       and (not one.is_whole or one.rows == other.rows)
@@ -40,6 +47,12 @@ pub fn by_structure(cases: [Case]) -> List<List<Case>> {
     every earlier in 0..later {
       not have_same_structure(result[later][0], result[earlier][0])
     }
+  }
+
+  prove every a in cases {
+    every b in cases { (structure(a) == structure(b)) == have_same_structure(a, b) }
+  } by {
+    structure_tells(a, b)
   }
 
   groups = cases.group_by(structure)
@@ -71,6 +84,15 @@ fn form(attachment: Box<Attachment>?) -> Box<Form>? {
     :table(table) if table.is_whole => :whole_table(table)
     :table(table) => :table(table.headings, table.rows.size)
   })
+}
+
+proof fn structure_tells(a: Case, b: Case) {
+  claim (structure(a) == structure(b)) == have_same_structure(a, b)
+
+  prove every at in 0..min(a.steps.size, b.steps.size) {
+    (form(a.steps[at].attachment) == form(b.steps[at].attachment))
+      == carry_alike(a.steps[at], b.steps[at])
+  }
 }
 
 proof fn groups_keep_all<K: Key>(cases: [Case], key: fn(Case) -> K, groups: Map<K, List<Case>>) {

@@ -3,7 +3,7 @@
 
 import ./attachments { Attachment, Block, MediaType, Table }
 import ./cases { Case, Phase, Step }
-import ./grouping { have_same_structure }
+import ./grouping { have_same_form, have_same_structure }
 import ./patterns { Pattern, SlotName }
 
 // The values that one slot takes, with a cell for each row.
@@ -27,7 +27,7 @@ pub data BlockTemplate { media_type: MediaType, pattern: Pattern, arguments: Lis
   where arguments.size == pattern.slots.size
 
 pub data TableTemplate { headings: List<Text>, rows: List<List<Argument>>, is_whole: Bool }
-  where headings.size > 0 and rows.all(row => row.size == headings.size)
+  where headings.size > 0 and every row in rows { row.size == headings.size }
 
 // Each case is a row. Its name is `name_start` followed by `name_end`, and its tags are `tags`
 // followed by its own in `row_tags`.
@@ -43,7 +43,7 @@ pub type Outline {
   claim @row_tags.size == @originals.size > 0
   claim @name_end.has_rows(@row_tags.size)
   claim every step in @steps {
-    every argument in step.arguments { argument.has_rows(@row_tags.size) }
+    every argument in step.all_arguments() { argument.has_rows(@row_tags.size) }
   }
   claim every row, case in @originals {
     @name_start.is_prefix_of(case.name) and @name_end.gives(row, case.name[@name_start.size..])
@@ -100,15 +100,17 @@ pub fn Outline.columns(self) -> List<Column> {
   claim every column in result { column.cells.size == @row_tags.size }
   claim @name_end.is_among(result)
   claim every step in @steps {
-    every argument in step.arguments { argument.is_among(result) }
+    every argument in step.all_arguments() { argument.is_among(result) }
   }
 
   var columns = Set<Column>()
   if @name_end is :varying(column) { columns.add(column) }
   for at, step in @steps {
     invariant @name_end.is_in(columns) and every done in @steps[..at] {
-      every argument in done.arguments { argument.is_in(columns) }
+      every argument in done.all_arguments() { argument.is_in(columns) }
     }
+
+    invariant every column in columns { column.cells.size == @row_tags.size }
 
     add_columns(edit columns, step.arguments)
     add_columns(edit columns, step.attached_arguments())
@@ -118,6 +120,10 @@ pub fn Outline.columns(self) -> List<Column> {
 }
 
 fn add_columns(edit columns: Set<Column>, arguments: [Argument]) {
+  claim every column in old columns { columns.has(column) }
+  claim every argument in arguments { argument.is_in(columns) }
+  claim every column in columns { (old columns).has(column) or arguments.has(:varying(column)) }
+
   for argument in arguments {
     if argument is :varying(column) { columns.add(column) }
   }
@@ -126,7 +132,9 @@ fn add_columns(edit columns: Set<Column>, arguments: [Argument]) {
 fn any_varies(arguments: [Argument]) -> Bool { arguments.any(argument => argument is :varying(_)) }
 
 // Returns the arguments of what the step carries, in reading order.
-pub fn Template.attached_arguments(self) -> List<Argument> {
+fn Template.attached_arguments(self) -> List<Argument> {
+  claim @arguments + result == @all_arguments()
+
   match @attachment {
     none => []
     some(:block(block)) => block.arguments
@@ -160,7 +168,7 @@ fn template(cases: [Case], at: Size) -> Template {
   proved require cases.size > 0, at < cases[0].steps.size
   proved require every case in cases { have_same_structure(case, cases[0]) }
   claim every row, case in cases { result.gives(row, case.steps[at]) }
-  claim every argument in result.arguments { argument.has_rows(cases.size) }
+  claim every argument in result.all_arguments() { argument.has_rows(cases.size) }
 
   Step { phase, pattern, .. } = cases[0].steps[at]
   arguments = List.filled_by(pattern.slots.size, slot => {
@@ -174,34 +182,80 @@ fn template(cases: [Case], at: Size) -> Template {
 
 // `first` is what the first case's step carries.
 fn attachment_template(first: Attachment, cases: [Case], at: Size) -> AttachmentTemplate {
+  proved require all_carry(cases, at, first)
+  claim every row, case in cases {
+    case.steps[at].attachment is some(its) and result.gives(row, its.value)
+  }
+
+  claim every argument in result.arguments() { argument.has_rows(cases.size) }
+
   match first {
     :block(block) => {
-      arguments = List.filled_by(block.values.size, slot => {
-        argument(block.pattern.slots[slot], cases.map(case => block_value(case.steps[at], slot)))
-      })
-
+      arguments = block_arguments(block.pattern.slots, cases, at)
       :block(BlockTemplate { media_type: block.media_type, pattern: block.pattern, arguments })
     }
     :table(table) => {
       // A whole table is the same in all of these cases, so none of its arguments varies.
       slots = table.slots()
-      rows = List.filled_by(table.rows.size, row => {
-        List.filled_by(slots.size, slot => {
-          argument(slots[slot], cases.map(case => table_cell(case.steps[at], row, slot)))
-        })
-      })
+      rows = List.filled_by(table.rows.size, row => row_arguments(slots, cases, at, row))
 
+      // allow(slow-guard): It looks once at each of the rows that were just built.
       :table(TableTemplate { headings: table.headings, rows, is_whole: table.is_whole })
     }
   }
 }
 
+// Returns the arguments for the blocks that the cases' steps carry.
+fn block_arguments(slots: [SlotName], cases: [Case], at: Size) -> List<Argument> {
+  proved require cases.size > 0,
+    every case in cases {
+      at < case.steps.size
+        and case.steps[at].attachment is some(:block(block))
+        and block.values.size == slots.size
+    }
+
+  claim result.size == slots.size and every argument in result { argument.has_rows(cases.size) }
+  claim every number, case in cases {
+    case.steps[at].attachment is some(:block(block)) and all_give(result, number, block.values)
+  }
+
+  List.filled_by(slots.size, slot => {
+    argument(slots[slot], cases.map(case => block_value(case.steps[at], slot)))
+  })
+}
+
+// Returns the arguments for one row of the tables that the cases' steps carry.
+fn row_arguments(slots: [SlotName], cases: [Case], at: Size, row: Size) -> List<Argument> {
+  proved require cases.size > 0,
+    every case in cases {
+      at < case.steps.size
+        and case.steps[at].attachment is some(:table(table))
+        and row < table.rows.size
+        and table.headings.size == slots.size
+    }
+
+  claim result.size == slots.size and every argument in result { argument.has_rows(cases.size) }
+  claim every number, case in cases {
+    case.steps[at].attachment is some(:table(table)) and all_give(result, number, table.rows[row])
+  }
+
+  List.filled_by(slots.size, slot => {
+    argument(slots[slot], cases.map(case => table_cell(case.steps[at], row, slot)))
+  })
+}
+
 fn block_value(step: Step, slot: Size) -> Text {
+  proved require step.attachment is some(:block(its)) and slot < its.values.size
+
   some(:block(block)) = step.attachment else never
   block.values[slot]
 }
 
 fn table_cell(step: Step, row: Size, slot: Size) -> Text {
+  proved require step.attachment is some(:table(its))
+    and row < its.rows.size
+    and slot < its.headings.size
+
   some(:table(table)) = step.attachment else never
   table.rows[row][slot]
 }
@@ -231,12 +285,36 @@ fn Outline.case_at(self, row: Size, background: [Step]) -> Case {
 }
 
 fn Template.at(self, row: Size) -> Step {
-  proved require every argument in @arguments { argument.has_row(row) }
+  proved require every argument in @all_arguments() { argument.has_row(row) }
   claim every step: Step {
     if @gives(row, step) { result == step }
   }
 
-  @filled(argument => argument.at(row))
+  step = @filled(argument => argument.at(row))
+  prove @gives(row, step)
+  prove every other: Step {
+    if @gives(row, other) { step == other }
+  } by {
+    gives_one_step(self, row, step, other)
+  }
+
+  step
+}
+
+proof fn gives_one_step(template: Template, row: Int, a: Step, b: Step) {
+  require template.gives(row, a), template.gives(row, b)
+  claim a == b
+
+  if template.attachment is some(:table(its))
+      and a.attachment is some(:table(one))
+      and b.attachment is some(:table(other)) {
+    prove every at in 0..its.rows.size { one.rows[at] == other.rows[at] } by {
+      prove all_give(its.rows[at], row, one.rows[at])
+        and all_give(its.rows[at], row, other.rows[at])
+    }
+
+    prove one.rows == other.rows
+  }
 }
 
 // Returns the step that has this text for each argument.
@@ -284,8 +362,41 @@ pub spec fn Outline.follows(self, background: [Step]) -> Bool {
 pub spec fn Template.gives(self, row: Int, step: Step) -> Bool {
   @phase == step.phase
     and @pattern == step.pattern
-    and @arguments.size == step.values.size
-    and every slot, value in step.values { @arguments[slot].gives(row, value) }
+    and all_give(@arguments, row, step.values)
+    and match (@attachment, step.attachment) {
+      (none, none) => true
+      (some(template), some(attachment)) => template.gives(row, attachment.value)
+      else => false
+    }
+}
+
+pub spec fn AttachmentTemplate.gives(self, row: Int, attachment: Attachment) -> Bool {
+  match (self, attachment) {
+    (:block(template), :block(block)) => template.media_type == block.media_type
+      and template.pattern == block.pattern
+      and all_give(template.arguments, row, block.values)
+    (:table(template), :table(table)) => template.headings == table.headings
+      and template.is_whole == table.is_whole
+      and template.rows.size == table.rows.size
+      and every at, cells in table.rows { all_give(template.rows[at], row, cells) }
+    else => false
+  }
+}
+
+pub spec fn all_give(arguments: [Argument], row: Int, values: [Text]) -> Bool {
+  arguments.size == values.size
+    and every slot, value in values { arguments[slot].gives(row, value) }
+}
+
+pub spec fn Template.all_arguments(self) -> List<Argument> {
+  if @attachment is some(attachment) { @arguments + attachment.arguments() } else { @arguments }
+}
+
+pub spec fn AttachmentTemplate.arguments(self) -> List<Argument> {
+  match self {
+    :block(block) => block.arguments
+    :table(table) => table.rows.flat_map(row => row)
+  }
 }
 
 pub spec fn Argument.gives(self, row: Int, value: [u8]) -> Bool {
@@ -328,4 +439,14 @@ pub spec fn Outline.is_case(self, row: Int, background: [Step], case: Case) -> B
   case.name == original.name
     and case.tags == original.tags
     and case.steps == background + original.steps[original.steps.size - @steps.size..]
+}
+
+// Whether there are cases, and each has a step at this position that carries something of this
+// form.
+spec fn all_carry(cases: [Case], at: Size, first: Attachment) -> Bool {
+  cases.size > 0 and every case in cases {
+    at < case.steps.size
+      and case.steps[at].attachment is some(its)
+      and have_same_form(its.value, first)
+  }
 }

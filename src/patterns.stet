@@ -66,7 +66,11 @@ pub fn Pattern.parse(source: Str) -> Pattern fails PatternProblem {
 }
 
 // Returns the pattern that has just this text, and no slots.
-pub fn Pattern.plain(take text: Text) -> Pattern { Pattern { literals: [text], slots: [] } }
+pub fn Pattern.plain(take text: Text) -> Pattern {
+  claim result.literals == [old text]
+
+  Pattern { literals: [text], slots: [] }
+}
 
 // Returns the sentence that has these values in the slots.
 pub fn Pattern.fill(self, values: [Text]) -> Text {

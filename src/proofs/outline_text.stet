@@ -10,7 +10,7 @@ spec fn is_headed(argument: Argument, heading_of: Map<Column, Text>) -> Bool {
 spec fn are_headings_for(heading_of: Map<Column, Text>, outline: Outline) -> Bool {
   is_headed(outline.name_end, heading_of)
     and (every step in outline.steps {
-      every argument in step.arguments { is_headed(argument, heading_of) }
+      every argument in step.all_arguments() { is_headed(argument, heading_of) }
     })
     and every column, heading in heading_of {
       column.cells.size == outline.row_tags.size
