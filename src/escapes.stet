@@ -4,8 +4,9 @@
 // character that would be lost or misread is written as its code point, such as \u{20}. All others
 // are left alone, so that ordinary text means the same to any Gherkin tool.
 
-part proofs/escapes
+part proofs/escapes, proofs/block_escapes
 
+import ../reader/blocks { could_end_block, has_escaped_quotes_at, quotes_restored, read_block_line }
 import ../reader/phrases { is_blank, is_printable, read_phrase, unescaped }
 import ../reader/rows { cell_state }
 
@@ -106,31 +107,63 @@ const escaped_fence = `\"\"\"`
 // Escapes one line of a block. Gherkin doesn't trim those, but takes a fence after any white space
 // for the block's end.
 pub fn block_line(text: Str) -> Text {
-  start = leading_fence(text) else return block_text(text)
-  block_text(text[..start]) + escaped_fence + block_text(text[start + fence.size..])
+  claim is_one_line(result) and read_block_line(result) == some(text.bytes)
+
+  if leading_fence(text) is some(start) {
+    (space, rest) = (text[..start], text[start + fence.size..])
+    (before, after) = (block_text(space), block_text(rest))
+    proof fenced_line_reads_back(before, after, space, rest)
+    before + escaped_fence + after
+  } else {
+    written = block_text(text)
+    proof unfenced_line_reads_back(written, text)
+    written
+  }
 }
 
 // Returns the position of a fence that has only white space before it.
 fn leading_fence(text: Str) -> Size? {
+  claim (result is not none) == could_end_block(text)
+  claim if result is some(start) { start == text.bytes.find_or_end('"') }
+
   start = try text.find('"')
-  if text.bytes[start..].starts_with(fence) and text[..start].chars.all(c => c.is_space()) {
+  if text.bytes[start..].starts_with(fence) and is_white_space(text[..start]) {
     start
   } else {
     none
   }
 }
 
+fn is_white_space(text: Str) -> Bool {
+  claim result == every code in utf8_chars(text) { is_blank(code) }
+
+  text.char_list().all(c => c.is_space())
+}
+
 fn block_text(text: Str) -> Text {
+  claim is_block_text(result, text)
+
   var out = "", at: Size = 0
   for c in text.chars {
+    invariant at <= text.size and _rest == text.bytes[at..] and is_one_line(out)
+    invariant blocks.is_printable_but_for_tabs(out) and (text.has('"') or not out.has('"'))
+    invariant unescaped(out, false) == some(text.bytes[..at]) and not could_begin_escape(out, _rest)
+    invariant has_no_escaped_quotes(out.bytes + _rest, out.size)
+
+    spec before = out
+    spec unread = text.bytes[at + c.utf8_size()..]
     rest = text.bytes[at..]
     looks_like_escape = rest.starts_with(`\u{`) or rest.starts_with(escaped_fence)
     if looks_like_escape or (is_hidden(c) and c != '\t') {
       add_code_point(edit out, c)
+      proof escape_adds_no_quotes(before, rest, out.bytes[before.size..], unread, c)
     } else {
       out.push_char(c)
+      proof if c != '\t' { plain_char(c, in_cell: false) }
+      proof kept_char_adds_no_quotes(before, out.bytes[before.size..], unread, c)
     }
 
+    proof unescaped_join(before, out.bytes[before.size..], text.bytes[..at], utf8_of(Int(c)), false)
     at += c.utf8_size()
   }
 

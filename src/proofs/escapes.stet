@@ -44,7 +44,9 @@ spec fn is_escape_of(piece: [u8], c: Char) -> Bool {
     and piece[0] == '\\'
     and piece[1] == 'u'
     and piece[piece.size - 1] == '}'
-    and every at in 1..piece.size { is_graphic(piece[at]) and piece[at] is not '\\' | '|' | '@' }
+    and every at in 1..piece.size {
+      is_graphic(piece[at]) and piece[at] is not '\\' | '|' | '@' | '"'
+    }
 }
 
 spec fn is_graphic(byte: u8) -> Bool { ' ' < byte < 127 }
