@@ -1,7 +1,9 @@
 // How a reader understands a whole file, a line at a time.
 
-import ./lines { Line, ReadStep, TableLine, read_line }
+import ./attachments { Scan }
+import ./lines { Line, TableLine }
 import ./placeholders { filled_in }
+import ./steps { ReadAttachment, ReadStep }
 
 // A case as the file shows it. An "And" has been replaced by the keyword that it repeats.
 pub spec data ReadCase { name: List<u8>, tags: List<List<u8>>, steps: List<ReadStep> }
@@ -38,7 +40,7 @@ pub spec fn Example.case(self, outline: ReadCase) -> ReadCase {
   ReadCase {
     name: @fill(outline.name),
     tags: outline.tags + @tags,
-    steps: outline.steps.map(step => ReadStep { ..step, sentence: @fill(step.sentence) }),
+    steps: outline.steps.map(step => step.filled(@headings.row.cells, @values.row.cells)),
   }
 }
 
@@ -72,18 +74,24 @@ pub spec fn scenario_named(name: [u8], tags: [[u8]]) -> Scenario {
   Scenario { written: ReadCase { name, tags, steps: [] }, examples: [] }
 }
 
-// Every line has to end with a line feed.
 pub spec fn reader_after(text: [u8]) -> Reader {
   opaque
 
-  parts = text.parts('\n')
-  if parts[parts.size - 1].size > 0 { return Reader { place: :lost } }
-  reader_after_lines(parts[..parts.size - 1])
+  scan_after(text).settled()
 }
 
-spec fn reader_after_lines(texts: [[u8]]) -> Reader {
-  last = texts.last() else return Reader {}
-  reader_after_lines(texts[..texts.size - 1]).after(read_line(last))
+// Every line has to end with a line feed.
+pub spec fn scan_after(text: [u8]) -> Scan {
+  opaque
+
+  parts = text.parts('\n')
+  if parts[parts.size - 1].size > 0 { return attachments.lost() }
+  scan_after_lines(parts[..parts.size - 1])
+}
+
+spec fn scan_after_lines(texts: [[u8]]) -> Scan {
+  last = texts.last() else return Scan { reader: Reader {} }
+  scan_after_lines(texts[..texts.size - 1]).after(last)
 }
 
 pub spec fn Reader.after(self, line: Line) -> Reader {
@@ -130,6 +138,15 @@ pub spec fn Reader.with_steps(self, steps: [ReadStep]) -> Reader {
   Reader { ..self, open: Scenario { ..@open, written } }
 }
 
+// Gives the last step its block or table.
+pub spec fn Reader.with_attachment(self, attachment: ReadAttachment) -> Reader {
+  if not @takes_attachment() { return Reader { place: :lost } }
+  so_far = @open.written.steps
+  last = ReadStep { ..so_far[so_far.size - 1], attachment }
+  written = ReadCase { ..@open.written, steps: so_far[..so_far.size - 1] + [last] }
+  Reader { ..self, open: Scenario { ..@open, written } }
+}
+
 spec fn Reader.after_row(self, values: TableLine) -> Reader {
   match @place {
     :before_headings => Reader { ..self, place: :before_rows(values) }
@@ -144,6 +161,10 @@ spec fn Reader.after_row(self, values: TableLine) -> Reader {
 
 pub spec fn Reader.takes_steps(self) -> Bool {
   @place is :background | :scenario | :outline and @next_tags.size == 0
+}
+
+pub spec fn Reader.takes_attachment(self) -> Bool {
+  @takes_steps() and @open.written.steps.last() is some(step) and step.attachment is none
 }
 
 // Whether the part that's open needs no more lines.
@@ -164,11 +185,11 @@ pub spec fn Reader.file(self) -> File {
 
 pub proof fn reader_begins() { claim reader_after("") == Reader {} }
 
-pub proof fn reader_goes_on(text: [u8], line: [u8]) {
-  require reader_after(text).place is not :lost, not line.has('\n')
-  claim reader_after(text + line + "\n") == reader_after(text).after(read_line(line))
+pub proof fn scan_goes_on(text: [u8], line: [u8]) {
+  require scan_after(text).reader.place is not :lost, not line.has('\n')
+  claim scan_after(text + line + "\n") == scan_after(text).after(line)
 
-  unfold reader_after(text + line + "\n")
+  unfold scan_after(text + line + "\n")
   last_part_grows(text, line)
 }
 

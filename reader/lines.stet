@@ -2,6 +2,7 @@
 
 import ./phrases { is_blank, read_phrase }
 import ./rows { Row, read_row }
+import ./steps { ReadStep }
 
 pub spec type Line =
   | blank
@@ -13,10 +14,11 @@ pub spec type Line =
   | step(ReadStep)
   | examples
   | row(TableLine)
+  | fence(Fence)
   | unreadable
 
-pub spec data ReadStep { keyword: List<u8>, sentence: List<u8> }
 pub spec data TableLine { indent: Int, row: Row }
+pub spec data Fence { indent: Int, media_type: List<u8> }
 
 pub spec fn read_line(line: [u8]) -> Line {
   opaque
@@ -36,6 +38,12 @@ pub spec fn read_body(body: [u8], indent: Int) -> Line {
 
   if body[0] == '@' {
     return if read_tags(body) is some(tags) { :tags(tags) } else { :unreadable }
+  }
+
+  if body[0] == '"' {
+    media_type = body.strip_prefix(`"""`) else return :unreadable
+    if any byte in media_type { byte <= ' ' or byte >= 127 } { return :unreadable }
+    return :fence(Fence { indent, media_type })
   }
 
   if body == "Background:" { return :background }

@@ -31,14 +31,17 @@ pub fn Table.slots(self) -> List<SlotName> {
 
 // Returns each column's heading, followed by its cells.
 pub fn Table.columns(self) -> List<List<Text>> {
-  claim result.size == @headings.size
-  claim every at, column in result {
+  claim @has_columns(result)
+
+  List.filled_by(@headings.size, at => [@headings[at]] + @rows.map(row => row[at]))
+}
+
+pub spec fn Table.has_columns(self, columns: [List<Text>]) -> Bool {
+  columns.size == @headings.size and every at, column in columns {
     column.size == @rows.size + 1
       and column[0] == @headings[at]
       and every row, cells in @rows { column[row + 1] == cells[at] }
   }
-
-  List.filled_by(@headings.size, at => [@headings[at]] + @rows.map(row => row[at]))
 }
 
 // Returns all of its text in which a reader would fill in placeholders.

@@ -2,9 +2,10 @@
 
 part proofs/lines
 
-import ../reader/files { reader_after }
-import ../reader/lines as reader { Line, ReadStep, read_body, read_tag }
+import ../reader/files { reader_after, scan_after }
+import ../reader/lines as reader { Line, read_body, read_tag }
 import ../reader/phrases { is_blank, read_phrase }
+import ../reader/steps { ReadStep }
 import ./escapes
 
 pub table Section | keyword: Str {
@@ -13,16 +14,28 @@ pub table Section | keyword: Str {
   outline         | "Scenario Outline:"
 }
 
-// Every line of the file is added here.
+// Adds a line that's no part of a step's block or table.
 pub fn add_line(edit out: Text, indent: Str, body: Str) {
   spec before = reader_after(old out)
+  spec after = before.after(read_body(body, indent.size))
+
+  proved require is_indent(indent), is_body(body)
+  claim if before.place is not :lost and after.place is not :lost { reader_after(out) == after }
+
+  proof indent_is_skipped(indent, body)
+  add_any_line(edit out, indent, body)
+}
+
+// Every line of the file is added here.
+pub fn add_any_line(edit out: Text, indent: Str, body: Str) {
+  spec before = scan_after(old out)
 
   proved require is_indent(indent), not body.has('\n')
-  claim if before.place is not :lost and is_body(body) {
-    reader_after(out) == before.after(read_body(body, indent.size))
+  claim if before.reader.place is not :lost {
+    scan_after(out) == before.after(indent.bytes + body.bytes)
   }
 
-  proof if before.place is not :lost { files.reader_goes_on(out, indent.bytes + body.bytes) }
+  proof if before.reader.place is not :lost { files.scan_goes_on(out, indent.bytes + body.bytes) }
   out.add("{indent}{body}\n")
 }
 

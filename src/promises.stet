@@ -1,13 +1,15 @@
 // The terms in which claims say what a file holds. This file has no code.
 
 import ../reader/files { File, ReadCase, Scenario }
-import ../reader/lines { ReadStep }
 import ../reader/placeholders { has_no_bracket, mentions }
+import ../reader/steps { ReadAttachment, ReadBlock, ReadStep }
+import ./attachments { Attachment, Table }
 import ./cases { Case, Phase, Step }
 import ./features
 import ./grouping { have_same_structure }
 
-// All that the file shows of a case: its name, its tags, and each step's keyword and sentence.
+// All that the file shows of a case: its name, its tags, and each step's keyword, sentence and
+// block or table.
 pub spec fn as_read(case: Case) -> ReadCase {
   ReadCase { name: case.name, tags: case.tags, steps: steps_as_read(case.steps) }
 }
@@ -17,8 +19,23 @@ pub spec fn cases_as_read(cases: [Case]) -> List<ReadCase> { cases.map(case => a
 pub spec fn steps_as_read(steps: [Step]) -> List<ReadStep> { steps.map(step => step_as_read(step)) }
 
 pub spec fn step_as_read(step: Step) -> ReadStep {
-  ReadStep { keyword: keyword_of(step.phase), sentence: step.wording() }
+  ReadStep {
+    keyword: keyword_of(step.phase),
+    sentence: step.wording(),
+    attachment: if step.attachment is some(its) { attachment_as_read(its.value) } else { none },
+  }
 }
+
+pub spec fn attachment_as_read(attachment: Attachment) -> ReadAttachment {
+  opaque
+
+  match attachment {
+    :block(block) => :block(ReadBlock { media_type: block.media_type, text: block.wording() })
+    :table(table) => :table(rows_as_read(table))
+  }
+}
+
+pub spec fn rows_as_read(table: Table) -> List<List<List<u8>>> { [table.headings] + table.rows }
 
 pub spec fn keyword_of(phase: Phase) -> List<u8> {
   match phase {
@@ -71,7 +88,7 @@ pub spec fn has_safe_headings(scenario: Scenario, background: [ReadStep]) -> Boo
 pub spec fn is_mentioned_in(case: ReadCase, heading: [u8]) -> Bool {
   mentions(case.name, heading)
     or (any tag in case.tags { mentions(tag, heading) })
-    or any step in case.steps { mentions(step.sentence, heading) }
+    or any step in case.steps { step.mentions(heading) }
 }
 
 // Whether cases that differ only in values are in one scenario.

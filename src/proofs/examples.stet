@@ -91,9 +91,7 @@ proof fn outline_reads_back(
   } by {
     case = outline.originals[row]
     filled = example.case(scenario.written).steps
-    prove every at in 0..shown.size {
-      filled[at] == promises.step_as_read(case.steps[background.size + at])
-    }
+    prove every at in 0..shown.size { filled[at] == step_as_read(case.steps[background.size + at]) }
   }
 
   columns_vary(scenario, outline, heading_of)
@@ -120,7 +118,7 @@ proof fn columns_vary(scenario: Scenario, outline: Outline, heading_of: Map<Colu
 
 proof fn headings_are_safe(
   scenario: Scenario,
-  background: [reader.ReadStep],
+  background: [ReadStep],
   outline: Outline,
   heading_of: Map<Column, Text>,
 ) {

@@ -40,11 +40,7 @@ proof fn file_gains_plain(file: File, longer: File, feature: Feature, at: Int, c
   plain_cases(plain_scenarios(cases), file.background, cases_as_read(outline.originals))
 }
 
-proof fn plain_cases(
-  scenarios: [Scenario],
-  background: [reader.ReadStep],
-  cases: [files.ReadCase],
-) {
+proof fn plain_cases(scenarios: [Scenario], background: [ReadStep], cases: [files.ReadCase]) {
   require scenarios.size == cases.size,
     every at, scenario in scenarios { scenario.cases(background) == [cases[at]] }
   decreases cases.size

@@ -15,6 +15,11 @@ spec fn is_word_for(word: [u8], tag: [u8]) -> Bool {
     and read_tag(word) == some(tag)
 }
 
+pub proof fn indent_is_skipped(indent: [u8], body: [u8]) {
+  require is_indent(indent), is_body(body)
+  claim reader.read_line(indent + body) == read_body(body, indent.size)
+}
+
 proof fn step_reads_back(keyword: [u8], written: [u8], sentence: [u8]) {
   spec body = keyword + " " + written
 

@@ -25,7 +25,7 @@ spec fn is_clear_of(case: Case, heading: [u8]) -> Bool {
 
   not mentions(case.name, heading)
     and (every tag in case.tags { not mentions(tag, heading) })
-    and every step in case.steps { not mentions(step.wording(), heading) }
+    and every step in case.steps { not step_as_read(step).mentions(heading) }
 }
 
 spec fn shows(text: [u8], argument: Argument, heading_of: Map<Column, Text>) -> Bool {
@@ -49,7 +49,8 @@ spec fn filled_from(text: [u8], heading_of: Map<Column, Text>, row: Int) -> List
 }
 
 spec fn fills_back_as(shown: Step, step: Step, heading_of: Map<Column, Text>, row: Int) -> Bool {
-  shown.phase == step.phase and filled_from(shown.wording(), heading_of, row) == step.wording()
+  step_as_read(shown).filled(headings_in(heading_of), cells_in(heading_of, row))
+    == step_as_read(step)
 }
 
 proof fn name_fills_back(outline: Outline, heading_of: Map<Column, Text>, row: Int, end: [u8]) {
