@@ -46,6 +46,8 @@ pub spec fn Table.has_columns(self, columns: [List<Text>]) -> Bool {
 
 // Returns all of its text in which a reader would fill in placeholders.
 pub fn Attachment.texts(self) -> List<Text> {
+  claim @is_among(result)
+
   match self {
     :block(block) => [block.text()]
     :table(table) => table.headings + table.rows.flat_map(row => row)
@@ -58,4 +60,15 @@ fn is_media_type_byte(byte: u8) -> Bool {
 
 pub spec fn is_media_type(text: [u8]) -> Bool {
   every byte in text { byte.is_letter() or byte.is_digit() or "+-./_".has(byte) }
+}
+
+// Whether the texts have the block's, or each of the table's headings and cells.
+pub spec fn Attachment.is_among(self, texts: [Text]) -> Bool {
+  match self {
+    :block(block) => any text in texts { text == block.wording() }
+    :table(table) => (every heading in table.headings { texts.has(heading) })
+      and every row in table.rows {
+        every cell in row { texts.has(cell) }
+      }
+  }
 }

@@ -49,6 +49,18 @@ pub proof fn fills_back(
   }
 }
 
+// The same, for a text that's just one value.
+pub proof fn value_fills_back(shown: [u8], value: [u8], headings: [[u8]], cells: [[u8]]) {
+  require headings.size == cells.size, are_distinct_headings(headings)
+  require stands_for(shown, value, headings, cells),
+    every heading in headings { not mentions(value, heading) }
+  claim filled_in(shown, headings, cells) == value
+
+  literals: List<List<u8>> = [[], []]
+  prove interleaved(literals, [value]) == value and interleaved(literals, [shown]) == shown
+  fills_back(literals, [shown], [value], headings, cells)
+}
+
 spec fn after_column(shown: [u8], value: [u8], heading: [u8]) -> List<u8> {
   if shown == placeholder(heading) { value } else { shown }
 }

@@ -1,6 +1,10 @@
 // Lays a feature out as the text of a Gherkin file.
 
-part proofs/attachments, proofs/outline_text, proofs/examples, proofs/file
+part proofs/attachments
+part proofs/outline_text
+part proofs/attachment_filling
+part proofs/examples
+part proofs/file
 
 import ../reader/attachments as gathering { OpenBlock, OpenTable, Scan }
 import ../reader/blocks { read_block_line }
@@ -19,7 +23,7 @@ import ./headings
 import ./lines {
   add_any_line, add_blank_line, add_line, is_indent, step_line, tags_line, title_line,
 }
-import ./outlines { Argument, Column, Outline, Template }
+import ./outlines { Argument, AttachmentTemplate, Column, Outline, Template }
 import ./patterns { interleaved }
 import ./promises { as_read, attachment_as_read, cases_as_read, step_as_read, steps_as_read }
 import ./tables
@@ -151,6 +155,12 @@ fn column_headings(outline: Outline, background: [Step]) -> Map<Column, Text> {
   chosen = headings.choose(columns.map(column_name), texts)
   prove every heading in chosen {
     every case in outline.originals { is_clear_of(case, heading) }
+  } by {
+    prove every step in case.steps { not step_as_read(step).mentions(heading) } by {
+      own = texts_of(case)
+      prove every text in own { not mentions(text, heading) }
+      step_is_clear(step, own, heading)
+    }
   }
 
   Map.of_pairs(List.filled_by(columns.size, at => (columns[at], chosen[at])))
@@ -165,14 +175,19 @@ fn column_name(column: Column) -> Text {
 
 fn texts_of(case: Case) -> List<Text> {
   claim result.has(case.name) and every tag in case.tags { result.has(tag) }
-  claim every step in case.steps {
-    any text in result { text == step.wording() }
-  }
+  claim every step in case.steps { has_texts_of(result, step) }
 
   var texts = [case.name] + case.tags
-  for step in case.steps {
+  for at, step in case.steps {
+    invariant texts.has(case.name) and every tag in case.tags { texts.has(tag) }
+    invariant every done in case.steps[..at] { has_texts_of(texts, done) }
+
+    spec before = texts
     texts.push(step.sentence())
     if step.attachment is some(attachment) { texts.append(attachment.texts()) }
+    prove every done in case.steps[..at] { has_texts_of(texts, done) } by {
+      texts_grow(before, texts, done)
+    }
   }
 
   texts
@@ -199,6 +214,18 @@ fn shown_step(outline: Outline, at: Size, heading_of: Map<Column, Text>) -> Step
   }
 
   step = outline.steps[at].filled(argument => written(argument, heading_of))
+  prove if outline.steps[at].attachment is some(:block(its))
+      and step.attachment is some(:block(block)) {
+    all_show(block.values, its.arguments, heading_of)
+  }
+
+  prove if outline.steps[at].attachment is some(:table(its))
+      and step.attachment is some(:table(table)) {
+    table.rows.size == its.rows.size
+      and every row, cells in table.rows { all_show(cells, its.rows[row], heading_of) }
+  }
+
+  prove shows_attachment(step, outline.steps[at], heading_of)
   prove every row in 0..outline.originals.size {
     fills_back_as(step, outline.step_of(row, at), heading_of, row)
   } by {

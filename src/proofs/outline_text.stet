@@ -79,9 +79,19 @@ proof fn step_fills_back(
     shows(shown.values[slot], argument, heading_of)
   }
 
+  require shows_attachment(shown, outline.steps[at], heading_of)
+
   claim fills_back_as(shown, outline.step_of(row, at), heading_of, row)
 
   step = outline.step_of(row, at)
+  headings_keep_clear(outline, heading_of, row)
+  prove every heading in headings_in(heading_of) { not step_as_read(step).mentions(heading) }
+  prove outline.steps[at].gives(row, step)
+  if outline.steps[at].attachment is some(template)
+      and shown.attachment is some(written)
+      and step.attachment is some(given) {
+    attachment_fills_back(template.value, written.value, given.value, heading_of, row)
+  }
 
   filling.fills_back(
     step.pattern.literals,
