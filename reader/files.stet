@@ -189,7 +189,6 @@ pub proof fn scan_goes_on(text: [u8], line: [u8]) {
   require scan_after(text).reader.place is not :lost, not line.has('\n')
   claim scan_after(text + line + "\n") == scan_after(text).after(line)
 
-  unfold scan_after(text + line + "\n")
   last_part_grows(text, line)
 }
 

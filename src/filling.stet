@@ -57,7 +57,6 @@ pub proof fn value_fills_back(shown: [u8], value: [u8], headings: [[u8]], cells:
   claim filled_in(shown, headings, cells) == value
 
   literals: List<List<u8>> = [[], []]
-  prove interleaved(literals, [value]) == value and interleaved(literals, [shown]) == shown
   fills_back(literals, [shown], [value], headings, cells)
 }
 

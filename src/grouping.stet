@@ -88,11 +88,6 @@ fn form(attachment: Box<Attachment>?) -> Box<Form>? {
 
 proof fn structure_tells(a: Case, b: Case) {
   claim (structure(a) == structure(b)) == have_same_structure(a, b)
-
-  prove every at in 0..min(a.steps.size, b.steps.size) {
-    (form(a.steps[at].attachment) == form(b.steps[at].attachment))
-      == carry_alike(a.steps[at], b.steps[at])
-  }
 }
 
 proof fn groups_keep_all<K: Key>(cases: [Case], key: fn(Case) -> K, groups: Map<K, List<Case>>) {

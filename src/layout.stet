@@ -178,16 +178,9 @@ fn texts_of(case: Case) -> List<Text> {
   claim every step in case.steps { has_texts_of(result, step) }
 
   var texts = [case.name] + case.tags
-  for at, step in case.steps {
-    invariant texts.has(case.name) and every tag in case.tags { texts.has(tag) }
-    invariant every done in case.steps[..at] { has_texts_of(texts, done) }
-
-    spec before = texts
+  for step in case.steps {
     texts.push(step.sentence())
     if step.attachment is some(attachment) { texts.append(attachment.texts()) }
-    prove every done in case.steps[..at] { has_texts_of(texts, done) } by {
-      texts_grow(before, texts, done)
-    }
   }
 
   texts
@@ -301,6 +294,7 @@ fn add_table(edit out: Text, table: Table) {
   texts = tables.lines(columns)
   spec widths = tables.widths_in(texts[0])
   for at, line in texts {
+    // The first row opens the table, and each of the others has to line up with it.
     invariant if before.takes_attachment() {
       if at == 0 {
         reader_after(out) == before
@@ -346,7 +340,6 @@ fn add_block(edit out: Text, block: Block) {
 fn block_lines(text: Str) -> List<Str> {
   claim result.join("\n") == text
 
-  proof parts_rejoin(text, text.bytes.parts('\n'), "\n")
   if text.is_empty() { [] } else { text.split('\n').list() }
 }
 

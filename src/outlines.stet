@@ -304,17 +304,6 @@ fn Template.at(self, row: Size) -> Step {
 proof fn gives_one_step(template: Template, row: Int, a: Step, b: Step) {
   require template.gives(row, a), template.gives(row, b)
   claim a == b
-
-  if template.attachment is some(:table(its))
-      and a.attachment is some(:table(one))
-      and b.attachment is some(:table(other)) {
-    prove every at in 0..its.rows.size { one.rows[at] == other.rows[at] } by {
-      prove all_give(its.rows[at], row, one.rows[at])
-        and all_give(its.rows[at], row, other.rows[at])
-    }
-
-    prove one.rows == other.rows
-  }
 }
 
 // Returns the step that has this text for each argument.

@@ -9,11 +9,6 @@ spec fn has_texts_of(texts: [Text], step: Step) -> Bool {
     and if step.attachment is some(attachment) { attachment.is_among(texts) } else { true }
 }
 
-proof fn texts_grow(texts: [Text], more: [Text], step: Step) {
-  require has_texts_of(texts, step), texts.is_prefix_of(more)
-  claim has_texts_of(more, step)
-}
-
 proof fn step_is_clear(step: Step, texts: [Text], heading: [u8]) {
   require has_texts_of(texts, step), every text in texts { not mentions(text, heading) }
   claim not step_as_read(step).mentions(heading)
@@ -65,46 +60,18 @@ proof fn attachment_fills_back(
 
   claim attachment_as_read(shown).filled(names, cells) == attachment_as_read(given)
 
-  if template is :block(its) and shown is :block(written) and given is :block(block) {
-    prove every slot, value in block.values {
-      filling.stands_for(written.values[slot], value, names, cells)
-    } by {
-      shown_stands_for(written.values[slot], its.arguments[slot], value, heading_of, row)
-    }
-
-    prove every heading in names { not mentions(block.wording(), heading) }
+  // A block is filled in like a sentence, and a cell like a sentence that's just one value.
+  if template is :block(_) and shown is :block(written) and given is :block(block) {
     filling.fills_back(block.pattern.literals, written.values, block.values, names, cells)
-    prove every heading in names { not mentions(block.media_type, heading) }
     filling.value_fills_back(block.media_type, block.media_type, names, cells)
   }
 
-  if template is :table(its) and shown is :table(written) and given is :table(table) {
+  if template is :table(_) and shown is :table(written) and given is :table(table) {
     (before, after) = (promises.rows_as_read(written), promises.rows_as_read(table))
-    prove every at in 0..after.size { before[at].size == after[at].size }
     prove every at, texts in after {
       every slot, text in texts { filled_in(before[at][slot], names, cells) == text }
     } by {
-      prove every heading in names { not mentions(text, heading) }
-      if at > 0 {
-        shown_stands_for(before[at][slot], its.rows[at - 1][slot], text, heading_of, row)
-      }
-
       filling.value_fills_back(before[at][slot], text, names, cells)
     }
-
-    prove every at, texts in after {
-      before[at].map(text => filled_in(text, names, cells)) == texts
-    }
   }
-}
-
-proof fn shown_stands_for(
-  shown: [u8],
-  argument: Argument,
-  value: [u8],
-  heading_of: Map<Column, Text>,
-  row: Int,
-) {
-  require shows(shown, argument, heading_of), argument.gives(row, value)
-  claim filling.stands_for(shown, value, headings_in(heading_of), cells_in(heading_of, row))
 }

@@ -16,9 +16,6 @@ proof fn block_opens(scan: Scan, media_type: [u8]) {
   require scan.settled().takes_attachment(), attachments.is_media_type(media_type)
   claim scan.after("      ".bytes + (`"""` + media_type))
     == in_block(scan.settled(), media_type, [])
-
-  lines.indent_is_skipped("      ", `"""` + media_type)
-  prove read_body(`"""` + media_type, 6) == :fence(Fence { indent: 6, media_type })
 }
 
 proof fn block_grows(
@@ -33,17 +30,11 @@ proof fn block_grows(
   require indent == "      " or (indent.size == 0 and written.size == 0)
   claim in_block(reader, media_type, done).after(indent + written)
     == in_block(reader, media_type, done + [line])
-
-  prove repeated_byte(' ', 6) == "      "
-  prove written != `"""`
-  prove (indent + written)[min(6, indent.size + written.size)..] == written
 }
 
 proof fn block_closes(reader: Reader, media_type: [u8], done: [[u8]]) {
   claim in_block(reader, media_type, done).after("      ".bytes + `"""`).settled()
     == reader.with_attachment(:block(ReadBlock { media_type, text: done.join("\n") }))
-
-  prove repeated_byte(' ', 6) == "      "
 }
 
 proof fn table_grows(
@@ -66,11 +57,4 @@ proof fn table_grows(
   }
 
   claim scan.after("      " + line) == in_table(reader, widths, rows[..at + 1])
-
-  lines.indent_is_skipped("      ", line)
-  if read_row(line) is some(read) {
-    prove read.cells == rows[at]
-    prove read_body(line, 6) == :row(TableLine { indent: 6, row: read })
-    prove rows[..at + 1] == rows[..at] + [read.cells]
-  }
 }

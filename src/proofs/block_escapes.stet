@@ -26,10 +26,6 @@ proof fn kept_char_adds_no_quotes(written: [u8], piece: [u8], rest: [u8], c: Cha
 proof fn escape_adds_no_quotes(written: [u8], unread: [u8], piece: [u8], rest: [u8], c: Char) {
   require is_escape_of(piece, c), has_no_escaped_quotes(written + unread, written.size)
   claim has_no_escaped_quotes(written + piece + rest, written.size + piece.size)
-
-  prove every at in 0..written.size { not has_escaped_quotes_at(written + piece + rest, at) } by {
-    prove not has_escaped_quotes_at(written + unread, at)
-  }
 }
 
 proof fn nothing_restored(written: [u8]) {
@@ -37,13 +33,7 @@ proof fn nothing_restored(written: [u8]) {
   decreases written.size
   claim quotes_restored(written) == written
 
-  if written.size > 0 {
-    prove every at in 0..written.size - 1 { not has_escaped_quotes_at(written[1..], at) } by {
-      prove not has_escaped_quotes_at(written, at + 1)
-    }
-
-    nothing_restored(written[1..])
-  }
+  if written.size > 0 { nothing_restored(written[1..]) }
 }
 
 proof fn fence_restored(before: [u8], after: [u8]) {
@@ -62,12 +52,9 @@ proof fn fenced_line_reads_back(before: [u8], after: [u8], space: [u8], rest: [u
   claim read_block_line(written) == some(space + `"""` + rest)
 
   graphic_text(`\"\"\"`)
-  prove written.find_or_end('"') == before.size + 1
   prove not could_end_block(written)
-  prove blocks.is_printable_but_for_tabs(written)
   fence_restored(before, after)
   nothing_restored(after)
-  prove unescaped(`"""`, false) == some(`"""`.bytes)
   unescaped_join(before, `"""`, space, `"""`, false)
   unescaped_join(before + `"""`, after, space + `"""`, rest, false)
 }
@@ -80,11 +67,8 @@ proof fn unfenced_line_reads_back(written: [u8], text: [u8]) {
   nothing_restored(written)
   if could_end_block(written) {
     start = written.find_or_end('"')
-    prove is_utf8(written[..start])
     prove every at in 0..start { written[at] != '\\' } by { utf8_chars_cut(written[..start], at) }
     plain_start(written, text, start + 3)
-    prove text.find_or_end('"') == start
-    prove text[..start] == written[..start]
   }
 }
 

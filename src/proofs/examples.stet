@@ -125,12 +125,4 @@ proof fn headings_are_safe(
   require are_headings_for(heading_of, outline), are_rows_of(scenario.examples, outline, heading_of)
   require scenario.cases(background) == cases_as_read(outline.originals)
   claim promises.has_safe_headings(scenario, background)
-
-  prove every row, case in outline.originals {
-    every heading in headings_in(heading_of) {
-      not promises.is_mentioned_in(as_read(case), heading)
-    }
-  } by {
-    headings_keep_clear(outline, heading_of, row)
-  }
 }

@@ -84,9 +84,6 @@ proof fn step_fills_back(
   claim fills_back_as(shown, outline.step_of(row, at), heading_of, row)
 
   step = outline.step_of(row, at)
-  headings_keep_clear(outline, heading_of, row)
-  prove every heading in headings_in(heading_of) { not step_as_read(step).mentions(heading) }
-  prove outline.steps[at].gives(row, step)
   if outline.steps[at].attachment is some(template)
       and shown.attachment is some(written)
       and step.attachment is some(given) {
@@ -100,10 +97,4 @@ proof fn step_fills_back(
     headings_in(heading_of),
     cells_in(heading_of, row),
   )
-}
-
-proof fn headings_keep_clear(outline: Outline, heading_of: Map<Column, Text>, row: Int) {
-  require are_headings_for(heading_of, outline), 0 <= row < outline.originals.size
-  claim filling.are_distinct_headings(headings_in(heading_of))
-  claim every heading in headings_in(heading_of) { is_clear_of(outline.originals[row], heading) }
 }
