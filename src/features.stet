@@ -39,6 +39,17 @@ pub fn fold(title: Str, cases: [Case]) -> Feature {
     every case in outline.originals { grouping.have_same_structure(case, groups[at][0]) }
   }
 
+  // Two outlines' cases differ in structure, since the first cases of their groups do.
+  prove every later in 0..outlines.size {
+    every earlier in 0..later {
+      every a in outlines[later].originals {
+        every b in outlines[earlier].originals { not grouping.have_same_structure(a, b) }
+      }
+    }
+  } by {
+    grouping.likeness_carries_over(a, b, groups[later][0], groups[earlier][0])
+  }
+
   // Reordering each group only reorders the whole.
   spec parts = outlines.map(outline => outline.originals)
   proof permutation_flat_map(parts, groups, part => part)

@@ -10,6 +10,8 @@ type Form = block(Text, Pattern) | table(List<Text>, Size) | whole_table(Table)
 
 // Whether two cases differ only in their values, names and tags.
 pub spec fn have_same_structure(a: Case, b: Case) -> Bool {
+  opaque
+
   a.steps.size == b.steps.size and every at, step in a.steps {
     step.phase == b.steps[at].phase
       and step.pattern == b.steps[at].pattern
@@ -84,6 +86,12 @@ fn form(attachment: Box<Attachment>?) -> Box<Form>? {
     :table(table) if table.is_whole => :whole_table(table)
     :table(table) => :table(table.headings, table.rows.size)
   })
+}
+
+// Any case of a group can stand for the others.
+pub proof fn likeness_carries_over(a: Case, b: Case, like_a: Case, like_b: Case) {
+  require have_same_structure(a, like_a), have_same_structure(b, like_b)
+  claim have_same_structure(a, b) == have_same_structure(like_a, like_b)
 }
 
 proof fn structure_tells(a: Case, b: Case) {

@@ -206,19 +206,14 @@ fn shown_step(outline: Outline, at: Size, heading_of: Map<Column, Text>) -> Step
     fills_back_as(result, outline.step_of(row, at), heading_of, row)
   }
 
-  step = outline.steps[at].filled(argument => written(argument, heading_of))
-  prove if outline.steps[at].attachment is some(:block(its))
-      and step.attachment is some(:block(block)) {
-    all_show(block.values, its.arguments, heading_of)
+  Template { phase, pattern, arguments, attachment } = outline.steps[at]
+  step = Step {
+    phase,
+    pattern,
+    values: all_written(arguments, heading_of),
+    attachment: attachment.map(template => Box.of(shown_attachment(template.value, heading_of))),
   }
 
-  prove if outline.steps[at].attachment is some(:table(its))
-      and step.attachment is some(:table(table)) {
-    table.rows.size == its.rows.size
-      and every row, cells in table.rows { all_show(cells, its.rows[row], heading_of) }
-  }
-
-  prove shows_attachment(step, outline.steps[at], heading_of)
   prove every row in 0..outline.originals.size {
     fills_back_as(step, outline.step_of(row, at), heading_of, row)
   } by {
@@ -226,6 +221,21 @@ fn shown_step(outline: Outline, at: Size, heading_of: Map<Column, Text>) -> Step
   }
 
   step
+}
+
+fn shown_attachment(template: AttachmentTemplate, heading_of: Map<Column, Text>) -> Attachment {
+  proved require every argument in template.arguments() { is_headed(argument, heading_of) }
+  claim is_shown_as(template, result, heading_of)
+
+  template.filled(arguments => all_written(arguments, heading_of))
+}
+
+fn all_written(arguments: [Argument], heading_of: Map<Column, Text>) -> List<Text> {
+  proved require every argument in arguments { is_headed(argument, heading_of) }
+  claim result.size == arguments.size
+  claim all_show(result, arguments, heading_of)
+
+  arguments.map(argument => written(argument, heading_of))
 }
 
 fn written(argument: Argument, heading_of: Map<Column, Text>) -> Text {

@@ -290,45 +290,45 @@ fn Template.at(self, row: Size) -> Step {
     if @gives(row, step) { result == step }
   }
 
-  step = @filled(argument => argument.at(row))
-  prove @gives(row, step)
-  prove every other: Step {
-    if @gives(row, other) { step == other }
-  } by {
-    gives_one_step(self, row, step, other)
-  }
-
-  step
-}
-
-proof fn gives_one_step(template: Template, row: Int, a: Step, b: Step) {
-  require template.gives(row, a), template.gives(row, b)
-  claim a == b
-}
-
-// Returns the step that has this text for each argument.
-pub fn Template.filled(self, text_of: pure fn(Argument) -> Text) -> Step {
   Step {
     phase: @phase,
     pattern: @pattern,
-    values: @arguments.map(text_of),
-    attachment: @attachment.map(attachment => Box.of(attachment.filled(text_of))),
+    values: values_at(@arguments, row),
+    attachment: @attachment.map(attachment => Box.of(attachment.at(row))),
   }
 }
 
-fn AttachmentTemplate.filled(self, text_of: pure fn(Argument) -> Text) -> Attachment {
+fn AttachmentTemplate.at(self, row: Size) -> Attachment {
+  proved require every argument in @arguments() { argument.has_row(row) }
+  claim every attachment: Attachment {
+    if @gives(row, attachment) { result == attachment }
+  }
+
+  @filled(arguments => values_at(arguments, row))
+}
+
+// Returns the block or the table that has these texts for its arguments, or for each row's.
+pub fn AttachmentTemplate.filled(self, texts_for: pure fn([Argument]) -> List<Text>) -> Attachment {
   match self {
     :block(block) => :block(Block {
       media_type: block.media_type,
       pattern: block.pattern,
-      values: block.arguments.map(text_of),
+      values: texts_for(block.arguments),
     })
     :table(table) => :table(Table {
       headings: table.headings,
-      rows: table.rows.map(row => row.map(text_of)),
+      rows: table.rows.map(row => texts_for(row)),
       is_whole: table.is_whole,
     })
   }
+}
+
+fn values_at(arguments: [Argument], row: Size) -> List<Text> {
+  proved require every argument in arguments { argument.has_row(row) }
+  claim result.size == arguments.size
+  claim all_give(arguments, row, result)
+
+  arguments.map(argument => argument.at(row))
 }
 
 fn Argument.at(self, row: Size) -> Text {
