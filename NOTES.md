@@ -25,12 +25,6 @@ None.
 - Cases with the same structure and no value that varies are written as plain scenarios, one after another, and those with the same tags are together.
 - A case's tags keep their order and their repeats. So an outline has only the tags that all of its cases begin with.
 - If an outline's cases have different names, its title is what they all begin with, up to its last space, and the rest of each name is in a first column, "case". So "Taking out" and "Taking out more" give "Taking <case>".
-- A step of any phase may carry one block or one table, which is written under it, indented by six spaces.
-- A block is plain text, or a pattern with values. Plain text counts as a pattern with no slots. Its media type has only ASCII letters, digits and `+-./_`, and an empty one means that it has none.
-- A block is written between two `"""` lines, with its media type straight after the first. Each line feed starts a new line. An empty line has no indentation, and an empty block has no lines.
-- In a block, spaces and tabs stay as they are, and other characters are escaped as in the middle of a sentence. A `"""` that begins a line, after any white space, is written `\"\"\"`. A backslash that begins `\"\"\"` or `\u{` is written `\u{5c}`.
+- A step's block or table is indented by six spaces.
 - The white space before a block's `"""` is any of Unicode's, even a kind that's itself escaped. So a carriage return and `"""` are written `\u{d}\"\"\"`.
-- A table has one or more headings, which are literal text, and any number of rows. Its cells are values, unless it's marked as whole, which makes them literal text. It's escaped and aligned like an example table, to its own widths.
-- A block's malformed pattern or wrong count of values, a bad media type, a table with no headings, a row of the wrong length (numbered from 1) and a second block or table on one step fail with `InvalidStep`.
-- Blocks match if their media types and patterns do. Tables match if their headings, marks and numbers of rows do, and, for whole tables, their cells. In an outline, a value of theirs that varies is a placeholder, and one that doesn't is written in place.
-- A cell counts as a slot named by its heading, or as an unnamed slot if that heading couldn't be a slot's name.
+- A block's value that varies goes in the examples like any other, so its line feeds are `\n` there, and its tabs and the spaces at its ends are escaped.
