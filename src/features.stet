@@ -35,10 +35,6 @@ pub fn fold(title: Str, cases: [Case]) -> Feature {
     outlines.push(Outline.of(grouping.gathered_by_tags(group), background))
   }
 
-  prove every at, outline in outlines {
-    every case in outline.originals { grouping.have_same_structure(case, groups[at][0]) }
-  }
-
   // Two outlines' cases differ in structure, since the first cases of their groups do.
   prove every later in 0..outlines.size {
     every earlier in 0..later {

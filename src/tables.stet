@@ -14,7 +14,6 @@ pub fn lines(columns: [List<Text>]) -> List<Text> {
 
   var rows = List<Text>.filled(columns[0].size, "|")
   spec var widths: List<Int> = []
-  proof reader.row_begins()
   for at, column in columns {
     invariant every row, line in rows { is_row_of(line, columns[..at], row, widths) }
 
@@ -24,8 +23,6 @@ pub fn lines(columns: [List<Text>]) -> List<Text> {
       invariant every done in 0..row {
         is_row_of(rows[done], columns[..at + 1], done, widths + [width])
       }
-
-      invariant every left in row..rows.size { is_row_of(rows[left], columns[..at], left, widths) }
 
       spec before = rows[row]
       add_cell(edit rows[row], cell, width)

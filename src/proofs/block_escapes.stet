@@ -52,7 +52,6 @@ proof fn fenced_line_reads_back(before: [u8], after: [u8], space: [u8], rest: [u
   claim read_block_line(written) == some(space + `"""` + rest)
 
   graphic_text(`\"\"\"`)
-  prove not could_end_block(written)
   fence_restored(before, after)
   nothing_restored(after)
   unescaped_join(before, `"""`, space, `"""`, false)

@@ -89,8 +89,6 @@ proof fn unescaped_join(a: [u8], b: [u8], read_a: [u8], read_b: [u8], in_cell: B
 proof fn plain_char(c: Char, in_cell: Bool) {
   require not phrases.is_unprintable(Int(c)), not (in_cell and c is '\\' | '|')
   claim is_piece_for(utf8_of(Int(c)), c, in_cell) and utf8_chars(utf8_of(Int(c))) == [Int(c)]
-
-  if in_cell { rows.cell_state_plain(utf8_of(Int(c))) }
 }
 
 proof fn graphic_text(written: [u8]) {

@@ -50,8 +50,5 @@ proof fn words_split_back(words: [[u8]]) {
   claim joined.parts(' ') == words and not joined.has('\n') and joined.size > 0 and joined[0] == '@'
 
   last = words.size - 1
-  if last > 0 {
-    words_split_back(words[..last])
-    parts_join(words[..last].join(" "), ' ', words[last])
-  }
+  if last > 0 { words_split_back(words[..last]) }
 }
