@@ -1,7 +1,7 @@
 # Notes
 
 ## Open questions about the spec
-None.
+- Is it right to escape a description's line that Gherkin would take for another part of the file? The ticket escapes a description only as in the middle of a title. But then the line "Scenario: Refunds" would add a case, "@shop" would tag one, and "# Scope" would be a comment, against rules 1, 3 and 4. So those rules win, on just such lines (see the other rules).
 
 ## Rules that must always hold
 1. Expanding the shared setup and the tables gives back my cases: none is lost, added or changed, and their steps are in order.
@@ -12,6 +12,8 @@ None.
 6. A table's columns line up, in an outline's examples and under a step.
 7. Every block and table comes back from the file exactly, on its own step, with its media type.
 8. Nothing in a block or a table can end it early, or be taken for a placeholder, a divider, a step or any other part of the file.
+9. Every line of my description that isn't empty is under the title, in order.
+10. With no description, the file is exactly as it was before features could have one.
 
 ## Other rules
 - The file is Gherkin, with English keywords. `\u{…}` is added for just the text that Gherkin would lose, however ordinary: `I type {text}` with an empty value is `I type\u{20}`, and the tag "needs review" is `@needs\u{20}review`. No text is trimmed or refused.
@@ -28,3 +30,6 @@ None.
 - A step's block or table is indented by six spaces.
 - The white space before a block's `"""` is any of Unicode's, even a kind that's itself escaped. So a carriage return and `"""` are written `\u{d}\"\"\"`.
 - A block's value that varies goes in the examples like any other, so its line feeds are `\n` there, and its tabs and the spaces at its ends are escaped.
+- A description's line has its first character after any white space escaped, if that begins `@`, `#`, `Background:`, `Rule:`, `Example:`, `Scenario:`, `Scenario Outline:` or `Scenario Template:`. So "Rule: no refunds" is `\u{52}ule: no refunds`. That white space is any of Unicode's that isn't itself escaped.
+- Gherkin takes any other line under the title for the description's, so one that begins with "When", `|`, `"""`, `Examples:` or `Feature:` is left alone.
+- Only spaces and tabs make a description's line empty. A line of one no-break space is written as it is, and a line of one carriage return is `\u{d}`.
