@@ -170,6 +170,44 @@ fn block_text(text: Str) -> Text {
   out
 }
 
+// Escapes one line of a feature's description. Gherkin doesn't trim those, but looks past any white
+// space for the start of another part of the file.
+pub fn description_line(text: Str) -> Text {
+  claim is_one_line(result)
+
+  var out = "", at: Size = 0, is_in_margin = true
+  for c in text.chars {
+    invariant at <= text.size and _rest == text.bytes[at..] and is_one_line(out)
+
+    rest = text.bytes[at..]
+    could_be_misread = rest.starts_with(`\u{`) or (is_in_margin and ends_description(rest))
+    if could_be_misread or (is_hidden(c) and c != '\t') {
+      add_code_point(edit out, c)
+      is_in_margin = false
+    } else {
+      out.push_char(c)
+      is_in_margin = is_in_margin and c.is_space()
+    }
+
+    at += c.utf8_size()
+  }
+
+  out
+}
+
+// Whether this begins a comment, tags or a section that may follow a feature's description. Gherkin
+// doesn't look for steps, tables or blocks there.
+fn ends_description(text: [u8]) -> Bool {
+  text.starts_with("#")
+    or text.starts_with("@")
+    or text.starts_with("Background:")
+    or text.starts_with("Rule:")
+    or text.starts_with("Example:")
+    or text.starts_with("Scenario:")
+    or text.starts_with("Scenario Outline:")
+    or text.starts_with("Scenario Template:")
+}
+
 // Stands for a step's sentence or a tag that's empty, since Gherkin has no way to write those.
 pub const nothing = `\u{}`
 

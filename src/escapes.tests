@@ -45,6 +45,47 @@ test "a block's line escapes what would be lost or misread" {
   expect block_line(`"""\"\"\"`) == `\"\"\"\u{5c}"\"\"`
 }
 
+test "a description's line keeps its spaces and tabs, and what Gherkin takes for prose" {
+  text = each(
+    "\t a\t ",
+    "\u{a0}",
+    "When it rains",
+    "* Given time",
+    "| a | b |",
+    `"""`,
+    `\"\"\"`,
+    "Feature: a",
+    "Examples:",
+    "Scenarios: a",
+    "Scenario a:",
+    "Background",
+    "rule: a",
+    "- Rule: a # b @c",
+  )
+
+  expect description_line(text) == text
+}
+
+test "a description's line can't begin another part of the file" {
+  space = each("", "  ", "\t", " \u{a0}\u{3000}")
+  expect description_line(space + "# a #") == space + `\u{23} a #`
+  expect description_line(space + "@@a @b") == space + `\u{40}@a @b`
+  expect description_line(space + "Background:") == space + `\u{42}ackground:`
+  expect description_line(space + "Rule:a") == space + `\u{52}ule:a`
+  expect description_line(space + "Example: a") == space + `\u{45}xample: a`
+  expect description_line(space + "Scenario: a\r") == space + `\u{53}cenario: a\u{d}`
+  expect description_line(space + "Scenario Outline: a") == space + `\u{53}cenario Outline: a`
+  expect description_line(space + "Scenario Template: a") == space + `\u{53}cenario Template: a`
+}
+
+test "a description's line escapes what a title's middle does" {
+  expect description_line("a\r\u{0}\u{2028}\u{feff}") == `a\u{d}\u{0}\u{2028}\u{feff}`
+  expect description_line(`\u{20}`) == `\u{5c}u{20}`
+
+  // An escape isn't white space, so what follows one can't begin anything.
+  expect description_line("\r@a") == `\u{d}@a`
+}
+
 // The claims say that escaped text reads back, which it would if every character were escaped.
 test "no character is escaped that needn't be" {
   for code in 0..0x2_0000 {
@@ -53,6 +94,8 @@ test "no character is escaped that needn't be" {
     text = "a{c}b"
     expect line(text) == text
     expect block_line("{c}{text}{c}") == "{c}{text}{c}"
+    expect description_line("{text}{c}") == "{text}{c}"
+    expect (description_line("{c}") == "{c}") == (c is not '#' | '@')
     expect (cell(text) == text) == (c is not '|' | '\\')
     expect (tag(text) == text) == (c is not '@' | '\\' and not c.is_space())
   }
