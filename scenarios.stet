@@ -53,8 +53,8 @@ pub fn then(pattern: Str, take values: List<Text> = []) -> Step fails InvalidSte
 }
 
 // Returns the text of a feature file that has these cases. Any text can be a title, a name, a tag
-// or a value.
-pub fn write(title: Str, test_cases: [Case]) -> Text {
+// or a value. So can the description, which goes under the title and isn't a pattern.
+pub fn write(title: Str, test_cases: [Case], description: Str = "") -> Text {
   claim terminates
 
   // The file can be read, and gives back each case as often as it was given.
@@ -73,7 +73,7 @@ pub fn write(title: Str, test_cases: [Case]) -> Text {
     every scenario in file.scenarios { promises.has_sound_tables(scenario, file.background) }
   }
 
-  feature = fold(title, test_cases)
+  feature = fold(title, test_cases, description)
   text = feature.text()
   proof if read_file(text) is some(file) {
     layout.file_keeps_promises(file, feature.folded, test_cases)
@@ -86,10 +86,10 @@ pub fn write(title: Str, test_cases: [Case]) -> Text {
 pub type Feature { folded: features.Feature }
 
 // Does the first half of `write`, for a caller who wants to see what the file stands for.
-pub fn fold(title: Str, test_cases: [Case]) -> Feature {
+pub fn fold(title: Str, test_cases: [Case], description: Str = "") -> Feature {
   claim every case in test_cases { result.folded.background.is_prefix_of(case.steps) }
 
-  Feature { folded: features.fold(title, test_cases) }
+  Feature { folded: features.fold(title, test_cases, description) }
 }
 
 pub fn Feature.text(self) -> Text {

@@ -6,19 +6,20 @@ import ./outlines { Outline }
 
 pub type Feature {
   pub readonly title: Text,
+  pub readonly description: Text,
   pub readonly background: List<Step>,
   pub readonly outlines: List<Outline>,
 }
   claim every outline in @outlines { outline.follows(@background) }
   claim @background.size == 0 or every outline in @outlines { outline.steps.size > 0 }
 
-pub fn fold(title: Str, cases: [Case]) -> Feature {
+pub fn fold(title: Str, cases: [Case], description: Str) -> Feature {
   claim every case in cases { result.background.is_prefix_of(case.steps) }
   claim every step in result.background { step.phase == :setup }
   claim sharing_stops_at(result.background.size, cases)
   claim is_permutation(result.originals(), cases)
 
-  claim result.title == title
+  claim result.title == title and result.description == description
   claim result.background.size == 0
     or every case in cases { result.background.size < case.steps.size }
   claim result.splits_no_group()
@@ -50,7 +51,7 @@ pub fn fold(title: Str, cases: [Case]) -> Feature {
   spec parts = outlines.map(outline => outline.originals)
   proof permutation_flat_map(parts, groups, part => part)
   proof flat_map_same(parts, part => part, outlines, outline => outline.originals)
-  Feature { title, background, outlines }
+  Feature { title, description, background, outlines }
 }
 
 // Returns the cases that were folded, in the order in which the file has them.

@@ -34,6 +34,7 @@ pub fn feature_text(feature: Feature) -> Text {
   var out = ""
   proof files.reader_begins()
   add_line(edit out, "", title_line(:feature, feature.title))
+  add_description(edit out, feature.description)
   if not feature.background.is_empty() {
     add_blank_line(edit out)
     add_line(edit out, "  ", "Background:")
@@ -64,6 +65,22 @@ pub fn feature_text(feature: Feature) -> Text {
 
   out
 }
+
+// Empty lines are only written between others.
+fn add_description(edit out: Text, description: Str) {
+  texts = description.split('\n').list()
+  first = texts.find_where(line => has_content(line)) else return
+  last = texts.find_last_where(line => has_content(line)) else return
+  for at, line in texts {
+    if has_content(line) {
+      add_any_line(edit out, "  ", escapes.description_line(line))
+    } else if first < at < last {
+      add_blank_line(edit out)
+    }
+  }
+}
+
+fn has_content(line: Str) -> Bool { line.bytes.any(byte => byte is not ' ' | '\t') }
 
 fn add_plain_scenarios(edit out: Text, cases: [Case]) {
   spec before = reader_after(old out)

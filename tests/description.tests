@@ -1,0 +1,105 @@
+import scenarios { Case, given, when }
+
+fn one_sale() -> List<Case> { [Case { name: "Buy", steps: [when("I buy a hat")] }] }
+
+fn two_sales() -> List<Case> {
+  [1, 2].map(n => Case {
+    name: "Buy",
+    tags: ["shop"],
+    steps: [given("a shop"), when(`I buy {n} hats`, ["{n}"])],
+  })
+}
+
+test "a description is written straight under the title" {
+  description = "As a shopper\nI want to buy hats\nSo that I stay dry"
+  expect scenarios.write("Selling hats", one_sale(), description) == """
+    Feature: Selling hats
+      As a shopper
+      I want to buy hats
+      So that I stay dry
+
+      Scenario: Buy
+        When I buy a hat
+
+    """
+}
+
+test "a description with only empty lines is the same as none" {
+  expected = """
+    Feature: Selling hats
+
+      Scenario: Buy
+        When I buy a hat
+
+    """
+
+  expect scenarios.write("Selling hats", one_sale()) == expected
+  expect scenarios.write("Selling hats", one_sale(), each("", "\n \t\n")) == expected
+}
+
+test "a description keeps its shape, and plays no part in folding" {
+  description = "\nWe sell <n> hats a day.\n \t\nNot covered:\n  - refunds\n  - gift cards\n"
+  expected = """
+    Feature: Selling hats
+      We sell <n> hats a day.
+
+      Not covered:
+        - refunds
+        - gift cards
+
+      Background:
+        Given a shop
+
+      @shop
+      Scenario Outline: Buy
+        When I buy <n> hats
+
+        Examples:
+          | n |
+          | 1 |
+          | 2 |
+
+    """
+
+  expect scenarios.write("Selling hats", two_sales(), description) == expected
+
+  feature = scenarios.fold("Selling hats", two_sales(), description)
+  expect feature.text() == expected
+  expect feature.expand() == two_sales()
+}
+
+test "with no cases, the file ends with the description" {
+  expect scenarios.write("", [], "Nothing was recorded.") == "Feature:\n  Nothing was recorded.\n"
+  expect scenarios.write("", [], "\n\n\ta \n\n \nb\t\n\n") == "Feature:\n  \ta \n\n\n  b\t\n"
+}
+
+test "a description isn't a pattern, and is escaped like the middle of a title" {
+  description = `In £ | ¥, as {set} by 日本` + "\r\n" + `See C:\hats and \u{41}`
+  expected: List<Text> = [
+    "Feature: Prices\n",
+    `  In £ | ¥, as {set} by 日本\u{d}` + "\n",
+    `  See C:\hats and \u{5c}u{41}` + "\n",
+  ]
+
+  expect scenarios.write("Prices", [], description) == expected.join("")
+}
+
+test "only spaces and tabs make a line empty" {
+  expect scenarios.write("", [], "\u{a0}\n\r\n") == "Feature:\n  \u{a0}\n" + `  \u{d}` + "\n"
+}
+
+test "a description can't add a case, a shared step or a tag" {
+  description = "# Scope\nBackground:\nGiven a sale\n  Scenario: Refund\nWhen it rains\n@wip"
+  expect scenarios.write("Selling hats", one_sale(), description).lines() == [
+    "Feature: Selling hats",
+    `  \u{23} Scope`,
+    `  \u{42}ackground:`,
+    "  Given a sale",
+    `    \u{53}cenario: Refund`,
+    "  When it rains",
+    `  \u{40}wip`,
+    "",
+    "  Scenario: Buy",
+    "    When I buy a hat",
+  ]
+}
