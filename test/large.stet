@@ -166,6 +166,18 @@ fn many_whole_tables_text() -> Text {
   text
 }
 
+fn long_description() -> Text {
+  "\n".repeat(size)
+    + "Scenario: a\n \n".repeat(size)
+    + " ".repeat(size * 50)
+    + "@"
+    + "\n".repeat(size)
+}
+
+fn long_description_text() -> Text {
+  (`  \u{53}cenario: a` + "\n\n").repeat(size) + " ".repeat(size * 50 + 2) + `\u{40}` + "\n"
+}
+
 // The heading of a column, among many whose slots are all named n.
 fn numbered(at: Int) -> Text {
   if at == 0 { "n" } else { "n {at + 1}" }
@@ -187,9 +199,9 @@ fn counting() -> Text {
 fn padded(n: Int, width: Int) -> Text { "{n}".pad_end(width) }
 
 // `body` is all that should follow the feature's own line.
-fn check(name: Str, cases: [Case], body: Str) {
+fn check(name: Str, cases: [Case], body: Str, description: Str = "") {
   started = Clock.monotonic()
-  text = scenarios.write(name, cases)
+  text = scenarios.write(name, cases, description)
   Console.print("{name}: {text.size.with_commas()} bytes in {Clock.monotonic() - started}")
   expected = "Feature: {name}\n{body}"
   if text != expected {
@@ -207,4 +219,5 @@ fn main() {
   check("long table", long_table(), long_table_text())
   check("wide table", wide_table(), wide_table_text())
   check("whole tables", many_whole_tables(), many_whole_tables_text())
+  check("description", [], long_description_text(), long_description())
 }

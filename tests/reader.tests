@@ -22,12 +22,19 @@ pub data ReadScenario {
   rows: List<List<Text>> = [],
 }
 
-pub data ReadFeature { title: Text, background: List<ReadStep>, scenarios: List<ReadScenario> }
+pub data ReadFeature {
+  title: Text,
+  description: List<Text>,
+  background: List<ReadStep>,
+  scenarios: List<ReadScenario>,
+}
 
 pub fn ReadFeature.cases(self) -> List<ReadCase> { @scenarios.flat_map(scenario => scenario.cases) }
 
 pub fn read_feature(text: Str) -> ReadFeature {
-  var lines = significant_lines(text)
+  var texts = text.split_in(line_breaks).list()
+  description = take_description(edit texts)
+  var lines = significant_lines(texts)
   lines.reverse()
 
   title = read_heading(edit lines, "Feature:") else panic("the first line isn't the feature's")
@@ -56,14 +63,37 @@ pub fn read_feature(text: Str) -> ReadFeature {
     scenarios.push(scenario)
   }
 
-  ReadFeature { title, background, scenarios }
+  ReadFeature { title, description, background, scenarios }
+}
+
+// Removes the lines between the title and the next part of the file, and returns what they say.
+fn take_description(edit texts: List<Str>) -> List<Text> {
+  var end = 1
+  while end < texts.size and not ends_description(texts[end]) { end += 1 }
+  while texts[end - 1].is_empty() { end -= 1 }
+  description = texts[1..end].map(line => {
+    expect line.is_empty() or (line.starts_with("  ") and line.size > 2)
+    line.trim_prefix("  ").split('\t').map(unescape).join("\t")
+  })
+
+  texts.remove_range(1, end)
+  description
+}
+
+// Whether Gherkin would take this for a comment, tags or a section, if it came under the title.
+pub fn ends_description(line: Str) -> Bool {
+  (keyword, rest) = trim(line).cut(':')
+  keyword.get(0) is some('#' | '@')
+    or (rest is not none
+      and keyword is "Background" | "Rule" | "Example" | "Scenario" | "Scenario Outline"
+        | "Scenario Template")
 }
 
 // Returns the lines that aren't blank, trimmed. A block's lines just lose its indentation, and are
 // marked with a > so that nothing else takes them for its own.
-fn significant_lines(text: Str) -> List<Text> {
+fn significant_lines(texts: [Str]) -> List<Text> {
   var lines = List<Text>(), is_in_block = false
-  for line in text.split_in(line_breaks) {
+  for line in texts {
     if trim(line).starts_with(`"""`) {
       is_in_block = not is_in_block
       lines.push(line.strip_prefix("      ") else panic("a fence isn't indented"))

@@ -45,6 +45,24 @@ const slots: List<Text> = [`{a}`, `{a}`, `{b}`, `{a 2}`, `{case}`, `{}`, `{Café
 
 const media_types: List<Text> = ["", "json", "application/ld+json"]
 
+const margins: List<Text> = ["", "", " ", "\t ", "\u{a0}", " \u{3000}", "\r", "\u{85}", "\u{feff}"]
+
+const openings: List<Text> = [
+  "",
+  "",
+  "",
+  "Feature: ",
+  "Background:",
+  "Rule:",
+  "Example:",
+  "Examples:",
+  "Scenario",
+  "Scenario: ",
+  "Scenario Outline:",
+  "Scenario Template:",
+  "Given ",
+]
+
 // A pattern, and how many values it takes.
 data Wording { pattern: Text, slot_count: Int }
 
@@ -89,6 +107,17 @@ pub fn sample_cases(extra: [Text], scale: Scale = :small) -> List<Case> {
       steps: opening + pick(shapes).map(phrase => sample_step(phrase, texts)),
     }
   })
+}
+
+// Its lines are often empty, or look like another part of the file.
+pub fn sample_description(extra: [Text]) -> Text {
+  lines = List.filled_by(up_to(8), _ => match Sim.below(6) {
+    0 | 1 => pick(margins)
+    2 if not extra.is_empty() => pick(extra)
+    else => pick(margins) + pick(openings) + sample_text()
+  })
+
+  lines.join("\n")
 }
 
 fn up_to(most: Int) -> Int { Sim.below(most + 1) }
