@@ -4,9 +4,10 @@
 // character that would be lost or misread is written as its code point, such as \u{20}. All others
 // are left alone, so that ordinary text means the same to any Gherkin tool.
 
-part proofs/escapes, proofs/block_escapes
+part proofs/escapes, proofs/block_escapes, proofs/description_escapes
 
 import ../reader/blocks { could_end_block, has_escaped_quotes_at, quotes_restored, read_block_line }
+import ../reader/descriptions { begins_part, is_all_blank, read_description_line }
 import ../reader/phrases { is_blank, is_printable, read_phrase, unescaped }
 import ../reader/rows { cell_state }
 
@@ -173,22 +174,31 @@ fn block_text(text: Str) -> Text {
 // Escapes one line of a feature's description. Gherkin doesn't trim those, but looks past any white
 // space for the start of another part of the file.
 pub fn description_line(text: Str) -> Text {
-  claim is_one_line(result)
+  claim is_one_line(result) and read_description_line(result) == some(text.bytes)
 
   var out = "", at: Size = 0, is_in_margin = true
   for c in text.chars {
     invariant at <= text.size and _rest == text.bytes[at..] and is_one_line(out)
+    invariant blocks.is_printable_but_for_tabs(out) and is_in_margin == is_all_blank(out)
+    invariant unescaped(out, false) == some(text.bytes[..at]) and not could_begin_escape(out, _rest)
+    invariant begins_no_part(out.bytes + _rest, out.size)
 
+    spec before = out
+    spec unread = text.bytes[at + c.utf8_size()..]
     rest = text.bytes[at..]
     could_be_misread = rest.starts_with(`\u{`) or (is_in_margin and ends_description(rest))
     if could_be_misread or (is_hidden(c) and c != '\t') {
       add_code_point(edit out, c)
       is_in_margin = false
+      proof escape_begins_no_part(before, rest, out.bytes[before.size..], unread, c)
     } else {
       out.push_char(c)
       is_in_margin = is_in_margin and c.is_space()
+      proof if c != '\t' { plain_char(c, in_cell: false) }
+      proof kept_char_begins_no_part(before, out.bytes[before.size..], unread, c)
     }
 
+    proof unescaped_join(before, out.bytes[before.size..], text.bytes[..at], utf8_of(Int(c)), false)
     at += c.utf8_size()
   }
 
@@ -198,6 +208,8 @@ pub fn description_line(text: Str) -> Text {
 // Whether this begins a comment, tags or a section that may follow a feature's description. Gherkin
 // doesn't look for steps, tables or blocks there.
 fn ends_description(text: [u8]) -> Bool {
+  claim result == begins_part(text)
+
   text.starts_with("#")
     or text.starts_with("@")
     or text.starts_with("Background:")
