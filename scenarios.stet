@@ -11,7 +11,7 @@ import ./src/cases
 import ./src/features
 import ./src/layout
 import ./src/patterns
-import ./src/promises { cases_as_read }
+import ./src/promises { cases_as_read, description_as_read }
 
 pub type Case = cases.Case
 pub type Step = cases.Step
@@ -62,6 +62,9 @@ pub fn write(title: Str, test_cases: [Case], description: Str = "") -> Text {
     and file.title == title
     and is_permutation(file.cases(), cases_as_read(test_cases))
 
+  // Every line of the description that isn't empty is under the title, in order.
+  claim if read_file(result) is some(file) { file.description == description_as_read(description) }
+
   // The background is the setup that every case begins with.
   claim if read_file(result) is some(file) { promises.has_shared_setup(file, test_cases) }
 
@@ -88,6 +91,7 @@ pub type Feature { folded: features.Feature }
 // Does the first half of `write`, for a caller who wants to see what the file stands for.
 pub fn fold(title: Str, test_cases: [Case], description: Str = "") -> Feature {
   claim every case in test_cases { result.folded.background.is_prefix_of(case.steps) }
+  claim result.folded.description == description
 
   Feature { folded: features.fold(title, test_cases, description) }
 }
@@ -95,6 +99,9 @@ pub fn fold(title: Str, test_cases: [Case], description: Str = "") -> Feature {
 pub fn Feature.text(self) -> Text {
   // The file has the cases that `expand` returns, in the same order.
   claim read_file(result) is some(file) and file.cases() == cases_as_read(@folded.originals())
+  claim if read_file(result) is some(file) {
+    file.description == description_as_read(@folded.description)
+  }
 
   layout.feature_text(@folded)
 }

@@ -25,6 +25,9 @@ pub spec fn Scan.after(self, text: [u8]) -> Scan {
       reader,
       open: :block(OpenBlock { fence, lines: [] }),
     }
+    line if reader.takes_description() and not line.may_follow_title() => Scan {
+      reader: reader.after_description_line(text),
+    }
     line => Scan { reader: reader.after(line) }
   }
 }

@@ -3,7 +3,7 @@
 import ./blocks { is_printable_but_for_tabs }
 import ./phrases { is_blank, unescaped }
 
-// Reads what follows the description's indentation.
+// Reads what follows the description's indentation. White space at its ends is kept, as in a block.
 pub spec fn read_description_line(written: [u8]) -> List<u8>? {
   opaque
 

@@ -1,6 +1,7 @@
 // How a reader understands a whole file, a line at a time.
 
 import ./attachments { Scan }
+import ./descriptions { read_description_line }
 import ./lines { Line, TableLine }
 import ./placeholders { filled_in }
 import ./steps { ReadAttachment, ReadStep }
@@ -14,7 +15,13 @@ pub spec data Example { tags: List<List<u8>>, headings: TableLine, values: Table
 // A plain scenario has no examples, and an outline has at least one.
 pub spec data Scenario { written: ReadCase, examples: List<Example> }
 
-pub spec data File { title: List<u8>, background: List<ReadStep>, scenarios: List<Scenario> }
+pub spec data File {
+  title: List<u8>,
+  // The description's lines, apart from those that are blank.
+  description: List<List<u8>>,
+  background: List<ReadStep>,
+  scenarios: List<Scenario>,
+}
 
 pub spec fn read_file(text: [u8]) -> File? {
   reader = reader_after(text)
@@ -63,7 +70,7 @@ pub spec type Place =
 pub spec data Reader {
   place: Place = :start,
   // All that came before the background or the scenario that's being read, which is `open`.
-  done: File = File { title: [], background: [], scenarios: [] },
+  done: File = File { title: [], description: [], background: [], scenarios: [] },
   open: Scenario = scenario_named([], []),
   // Tags for the next line, which has to be a scenario's or a table's first.
   next_tags: List<List<u8>> = [],
@@ -127,6 +134,16 @@ pub spec fn Reader.beginning(self, place: Place, name: [u8]) -> Reader {
   Reader { place, done: @file(), open: scenario_named(name, @next_tags) }
 }
 
+pub spec fn Reader.after_description_line(self, text: [u8]) -> Reader {
+  written = text.strip_prefix("  ") else return Reader { place: :lost }
+  line = read_description_line(written) else return Reader { place: :lost }
+  @with_description([line])
+}
+
+pub spec fn Reader.with_description(self, lines: [[u8]]) -> Reader {
+  Reader { ..self, done: File { ..@done, description: @done.description + lines } }
+}
+
 spec fn Reader.after_step(self, step: ReadStep) -> Reader {
   if step.keyword != "And" { return @with_steps([step]) }
   previous = @open.written.steps.last() else return Reader { place: :lost }
@@ -158,6 +175,8 @@ spec fn Reader.after_row(self, values: TableLine) -> Reader {
     else => Reader { place: :lost }
   }
 }
+
+pub spec fn Reader.takes_description(self) -> Bool { @place is :feature and @next_tags.size == 0 }
 
 pub spec fn Reader.takes_steps(self) -> Bool {
   @place is :background | :scenario | :outline and @next_tags.size == 0

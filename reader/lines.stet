@@ -20,6 +20,11 @@ pub spec type Line =
 pub spec data TableLine { indent: Int, row: Row }
 pub spec data Fence { indent: Int, media_type: List<u8> }
 
+// Under the feature's title, Gherkin takes any other kind of line for part of the description.
+pub spec fn Line.may_follow_title(self) -> Bool {
+  self is :blank | :background | :tags(_) | :scenario(_) | :outline(_)
+}
+
 pub spec fn read_line(line: [u8]) -> Line {
   opaque
 

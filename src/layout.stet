@@ -1,5 +1,6 @@
 // Lays a feature out as the text of a Gherkin file.
 
+part proofs/description
 part proofs/attachments
 part proofs/outline_text
 part proofs/attachment_filling
@@ -8,8 +9,10 @@ part proofs/file
 
 import ../reader/attachments as gathering { OpenBlock, OpenTable, Scan }
 import ../reader/blocks { read_block_line }
+import ../reader/descriptions { read_description_line }
 import ../reader/files { Example, File, Reader, Scenario, read_file, reader_after, scan_after }
 import ../reader/lines as reader { Fence, TableLine, read_body }
+import ../reader/phrases
 import ../reader/placeholders { filled_in, has_no_bracket, mentions }
 import ../reader/rows { Row, read_row }
 import ../reader/steps as read_steps { ReadBlock, ReadStep }
@@ -68,19 +71,37 @@ pub fn feature_text(feature: Feature) -> Text {
 
 // Empty lines are only written between others.
 fn add_description(edit out: Text, description: Str) {
+  spec before = reader_after(old out)
+  spec read = promises.description_as_read(description)
+
+  claim if before.takes_description() { reader_after(out) == before.with_description(read) }
+  claim if read.size == 0 { out == old out }
+
   texts = description.split('\n').list()
+  spec parts = description.bytes.parts('\n')
   first = texts.find_where(line => has_content(line)) else return
   last = texts.find_last_where(line => has_content(line)) else return
   for at, line in texts {
+    invariant if before.takes_description() {
+      reader_after(out)
+        == before.with_description(parts[..at].filter(text => not promises.is_empty_line(text)))
+    }
+
     if has_content(line) {
-      add_any_line(edit out, "  ", escapes.description_line(line))
+      written = escapes.description_line(line)
+      proof if before.takes_description() { description_grows(out, written, line) }
+      add_any_line(edit out, "  ", written)
     } else if first < at < last {
       add_blank_line(edit out)
     }
   }
 }
 
-fn has_content(line: Str) -> Bool { line.bytes.any(byte => byte is not ' ' | '\t') }
+fn has_content(line: Str) -> Bool {
+  claim result == not promises.is_empty_line(line)
+
+  line.bytes.any(byte => byte is not ' ' | '\t')
+}
 
 fn add_plain_scenarios(edit out: Text, cases: [Case]) {
   spec before = reader_after(old out)
@@ -370,10 +391,11 @@ fn block_lines(text: Str) -> List<Str> {
   if text.is_empty() { [] } else { text.split('\n').list() }
 }
 
-// Whether the file has the feature's title and background, and the cases of these outlines in
-// order.
+// Whether the file has the feature's title, description and background, and the cases of these
+// outlines in order.
 pub spec fn is_file_of(file: File, feature: Feature, done: [Outline]) -> Bool {
   file.title == feature.title
+    and file.description == promises.description_as_read(feature.description)
     and file.background == steps_as_read(feature.background)
     and file.cases() == cases_as_read(done.flat_map(outline => outline.originals))
     and (every scenario in file.scenarios { promises.has_sound_tables(scenario, file.background) })

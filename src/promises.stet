@@ -45,6 +45,15 @@ pub spec fn keyword_of(phase: Phase) -> List<u8> {
   }
 }
 
+// The lines of a description that aren't empty, in order.
+pub spec fn description_as_read(description: [u8]) -> List<List<u8>> {
+  description.parts('\n').filter(line => not is_empty_line(line))
+}
+
+pub spec fn is_empty_line(line: [u8]) -> Bool {
+  every byte in line { byte == ' ' or byte == '\t' }
+}
+
 pub spec fn has_sound_tables(scenario: Scenario, background: [ReadStep]) -> Bool {
   opaque
 
