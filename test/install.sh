@@ -19,7 +19,7 @@ stet new . tool empty > /dev/null
 stet add "$package" team/scenarios > added.txt 2>&1 || { cat added.txt; exit 1; }
 if grep -E 'could panic|may not terminate' added.txt; then exit 1; fi
 
-for example in 1 2; do
+for example in 1 2 3; do
   block stet $example > src/main.stet
   block gherkin $example > expected.txt
   test -s expected.txt
