@@ -20,19 +20,15 @@ quietly() {
   "$@" > said.txt 2>&1 || { echo "$(basename "$PWD"): $* failed"; cat said.txt; exit 1; }
 }
 
-# Makes a project of this name, whose program is the standard input, and goes to its folder.
-new_project() {
+# Checks that the program on the standard input is released from a new project of this name, and
+# then prints these lines.
+releases() {
   mkdir "$projects/$1"
   cd "$projects/$1"
   quietly stet new . tool empty < /dev/null
   quietly stet add "$package" team/scenarios < /dev/null
   if grep -E 'could panic|may not terminate' said.txt; then exit 1; fi
   cat > src/main.stet
-}
-
-# Checks that the program on the standard input is released, and then prints these lines.
-releases() {
-  new_project "$1"
   quietly stet prove
   quietly stet release
   out/main > printed.txt
@@ -45,11 +41,50 @@ import team/scenarios
 fn main() { Stdout.write(scenarios.write("T", [])) }
 END
 
-for example in 1 2 3; do
-  block stet $example > "$projects/example.stet"
-  new_project "example$example" < "$projects/example.stet"
-  block gherkin $example > expected.txt
-  test -s expected.txt
-  stet run src/main.stet > printed.txt
-  diff expected.txt printed.txt
+releases expanding 0 <<'END'
+import team/scenarios
+
+fn main() { Console.print("{scenarios.fold("T", []).expand().size}") }
+END
+
+examples=$(grep -c '^```stet$' "$package/README.md")
+for example in $(seq "$examples"); do
+  block stet "$example" | releases "example$example" "$(block gherkin "$example")"
 done
+
+# A program with claims of its own has to prove more of the package. This one makes every call, and
+# relies on what README.md says is proved of them.
+releases claims 'true true' <<'END'
+must only panic explicitly
+
+import team/scenarios { Case, Step, given, then, when }
+
+fn written(cases: [Case]) -> Text {
+  claim terminates
+
+  scenarios.write("T", cases, "Hats")
+}
+
+fn expanded(cases: [Case]) -> List<Case> {
+  claim is_permutation(result, cases)
+
+  scenarios.fold("T", cases).expand()
+}
+
+fn sale(count: Text) -> Case {
+  steps = [
+    given("prices:").with_table(["hat"], [[count]]),
+    when("I send:").with_block(`{count} hats`, [count]),
+    then("I'm mailed:").with_plain_block("Thanks"),
+    Step.new(:outcome, `{count} are sold`, [count]),
+  ]
+
+  Case { name: "Buy", steps }
+}
+
+fn main() {
+  cases = [sale("1"), sale("2")]
+  is_same_text = written(cases) == scenarios.fold("T", cases, "Hats").text()
+  Console.print("{is_same_text} {expanded(cases) == cases}")
+}
+END
