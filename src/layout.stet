@@ -249,7 +249,11 @@ fn shown_step(outline: Outline, at: Size, heading_of: Map<Column, Text>) -> Step
     phase,
     pattern,
     values: all_written(arguments, heading_of),
-    attachment: attachment.map(template => Box.of(shown_attachment(template.value, heading_of))),
+    attachment: if attachment is some(its) {
+      Box.of(shown_attachment(its.value, heading_of))
+    } else {
+      none
+    },
   }
 
   prove every row in 0..outline.originals.size {

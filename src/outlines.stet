@@ -175,8 +175,12 @@ fn template(cases: [Case], at: Size) -> Template {
     argument(pattern.slots[slot], cases.map(case => case.steps[at].values[slot]))
   })
 
-  attachment =
-    cases[0].steps[at].attachment.map(first => Box.of(attachment_template(first.value, cases, at)))
+  attachment: Box<AttachmentTemplate>? = if cases[0].steps[at].attachment is some(first) {
+    Box.of(attachment_template(first.value, cases, at))
+  } else {
+    none
+  }
+
   Template { phase, pattern, arguments, attachment }
 }
 
@@ -244,17 +248,17 @@ fn row_arguments(slots: [SlotName], cases: [Case], at: Size, row: Size) -> List<
   })
 }
 
+// A user's project can't prove a `proved require` in the closures that call this and `table_cell`.
+// So they have plain ones, which the package's `must not panic` proves.
 fn block_value(step: Step, slot: Size) -> Text {
-  proved require step.attachment is some(:block(its)) and slot < its.values.size
+  require step.attachment is some(:block(its)) and slot < its.values.size
 
   some(:block(block)) = step.attachment else never
   block.values[slot]
 }
 
 fn table_cell(step: Step, row: Size, slot: Size) -> Text {
-  proved require step.attachment is some(:table(its))
-    and row < its.rows.size
-    and slot < its.headings.size
+  require step.attachment is some(:table(its)) and row < its.rows.size and slot < its.headings.size
 
   some(:table(table)) = step.attachment else never
   table.rows[row][slot]
@@ -294,7 +298,7 @@ fn Template.at(self, row: Size) -> Step {
     phase: @phase,
     pattern: @pattern,
     values: values_at(@arguments, row),
-    attachment: @attachment.map(attachment => Box.of(attachment.at(row))),
+    attachment: if @attachment is some(its) { Box.of(its.at(row)) } else { none },
   }
 }
 
