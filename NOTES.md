@@ -14,6 +14,7 @@
 8. Nothing in a block or a table can end it early, or be taken for a placeholder, a divider, a step or any other part of the file.
 9. Every line of my description that isn't empty is under the title, in order.
 10. With no description, the file is exactly as it was before features could have one.
+11. A program that uses the package as README.md shows can be released.
 
 ## Other rules
 - The file is Gherkin, with English keywords. `\u{…}` is added for just the text that Gherkin would lose, however ordinary: `I type {text}` with an empty value is `I type\u{20}`, and the tag "needs review" is `@needs\u{20}review`. No text is trimmed or refused.

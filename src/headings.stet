@@ -7,7 +7,7 @@ import ../reader/placeholders { has_no_bracket, mentions }
 
 // Returns a different heading for each name, none of which appears between < and > in the texts.
 // A heading is the name itself if that's free, and is otherwise numbered, as in "amount 2".
-pub fn choose(names: [Text], texts: [Text]) -> List<Text> {
+internal fn choose(names: [Text], texts: [Text]) -> List<Text> {
   proved require every name in names { has_no_bracket(name) }
   claim result.size == names.size
   claim every i, heading in result { not result[..i].has(heading) }

@@ -15,7 +15,7 @@ pub table Section | keyword: Str {
 }
 
 // Adds a line that's no part of a step's block or table.
-pub fn add_line(edit out: Text, indent: Str, body: Str) {
+internal fn add_line(edit out: Text, indent: Str, body: Str) {
   spec before = reader_after(old out)
   spec after = before.after(read_body(body, indent.size))
 
@@ -27,7 +27,7 @@ pub fn add_line(edit out: Text, indent: Str, body: Str) {
 }
 
 // Every line of the file is added here.
-pub fn add_any_line(edit out: Text, indent: Str, body: Str) {
+internal fn add_any_line(edit out: Text, indent: Str, body: Str) {
   spec before = scan_after(old out)
 
   proved require is_indent(indent), not body.has('\n')
@@ -53,7 +53,7 @@ pub fn title_line(section: Section, title: Str) -> Text {
   "{section.keyword} {escapes.line(title)}"
 }
 
-pub fn step_line(keyword: Str, sentence: Str) -> Text {
+internal fn step_line(keyword: Str, sentence: Str) -> Text {
   proved require reader.is_step_keyword(keyword)
   claim reads_as(result, :step(ReadStep { keyword, sentence }))
 
@@ -63,7 +63,7 @@ pub fn step_line(keyword: Str, sentence: Str) -> Text {
   "{keyword} {written}"
 }
 
-pub fn tags_line(tags: [Text]) -> Text {
+internal fn tags_line(tags: [Text]) -> Text {
   proved require tags.size > 0
   claim reads_as(result, :tags(tags))
 

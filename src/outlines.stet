@@ -56,7 +56,7 @@ pub type Outline {
   }
 
 // Folds one or more cases that have the same structure, and leaves out their background.
-pub fn Outline.of(cases: [Case], background: [Step]) -> Outline {
+internal fn Outline.of(cases: [Case], background: [Step]) -> Outline {
   proved require cases.size > 0, every case in cases { have_same_structure(case, cases[0]) }
   proved require every case in cases { background.is_prefix_of(case.steps) }
   claim result.originals == cases and result.follows(background)

@@ -7,7 +7,7 @@ import ./escapes
 
 // Returns a line for each row of these columns, which all have the same size. Widths are those on
 // a screen, where a character may take none, one or two places.
-pub fn lines(columns: [List<Text>]) -> List<Text> {
+internal fn lines(columns: [List<Text>]) -> List<Text> {
   proved require columns.size > 0, every column in columns { column.size == columns[0].size }
   claim result.size == columns[0].size
   claim every row, line in result { is_row_of(line, columns, row, widths_in(result[0])) }
