@@ -36,7 +36,7 @@ test "a description with only empty lines is the same as none" {
     """
 
   expect scenarios.write("Selling hats", one_sale()) == expected
-  expect scenarios.write("Selling hats", one_sale(), each("", "\n \t\n")) == expected
+  expect scenarios.write("Selling hats", one_sale(), each("", "\n \t\n", "\r\n \r\n")) == expected
 }
 
 test "a description keeps its shape, and plays no part in folding" {
@@ -79,7 +79,7 @@ test "a description isn't a pattern, and is escaped like the middle of a title" 
   description = `In £ | ¥, as {set} by 日本` + "\r\n" + `See C:\hats and \u{41}`
   expected: List<Text> = [
     "Feature: Prices\n",
-    `  In £ | ¥, as {set} by 日本\u{d}` + "\n",
+    `  In £ | ¥, as {set} by 日本` + "\n",
     `  See C:\hats and \u{5c}u{41}` + "\n",
   ]
 
@@ -87,7 +87,46 @@ test "a description isn't a pattern, and is escaped like the middle of a title" 
 }
 
 test "only spaces and tabs make a line empty" {
-  expect scenarios.write("", [], "\u{a0}\n\r\n") == "Feature:\n  \u{a0}\n" + `  \u{d}` + "\n"
+  expect scenarios.write("", [], "\u{a0}\n\r\r\n") == "Feature:\n  \u{a0}\n" + `  \u{d}` + "\n"
+}
+
+test "a Windows line end is a line end" {
+  description = "\r\nWe sell hats.\r\n \t\r\nNot covered: \r\n  - refunds\r\n"
+  expected = "Feature: Selling hats\n  We sell hats.\n\n  Not covered: \n    - refunds\n\n"
+    + "  Scenario: Buy\n    When I buy a hat\n"
+
+  expect scenarios.write("Selling hats", one_sale(), description) == expected
+  expect scenarios.fold("Selling hats", one_sale(), description).text() == expected
+}
+
+test "any other carriage return in a description is escaped" {
+  expected: List<Text> = [
+    "Feature: T\n",
+    `  a\u{d}b\u{d}` + "\n",
+    "  c\n",
+    `  \u{23} Scope` + "\n",
+    `  d\u{d}` + "\n",
+  ]
+
+  expect scenarios.write("T", [], "a\rb\r\r\nc\n# Scope\r\nd\r") == expected.join("")
+}
+
+test "a block keeps its Windows line ends" {
+  get = Case { name: "Get", steps: [when("I send:").with_plain_block("GET /\r\nHost: x")] }
+  expected: List<Text> = [
+    "Feature: T\n  Raw\n  requests\n\n",
+    "  Scenario: Get\n    When I send:\n",
+    `      """` + "\n",
+    `      GET /\u{d}` + "\n",
+    "      Host: x\n",
+    `      """` + "\n",
+  ]
+
+  expect scenarios.write("T", [get], "Raw\r\nrequests") == expected.join("")
+}
+
+test "a description keeps a byte order mark" {
+  expect scenarios.write("", [], "\u{feff}a\r\n") == "Feature:\n" + `  \u{feff}a` + "\n"
 }
 
 test "a description can't add a case, a shared step or a tag" {
