@@ -167,9 +167,20 @@ test "a description adds the lines of a plain model, and changes nothing else" (
   }
 }
 
+test "a description gives the same file with either kind of line end" (extra: List<Text>) {
+  for _ in 0..10 {
+    // A line feed can't end a line whose own last character is a carriage return.
+    lines = sample_description(extra).split('\n').map(line => line.trim_end_chars("\r"))
+    expected = scenarios.write("Samples", one_sale(), lines.join("\n"))
+    expect scenarios.write("Samples", one_sale(), lines.join("\r\n")) == expected
+  }
+}
+
 fn model_lines(description: Str) -> List<Text> {
   var lines: List<Text> = description.split('\n').map(line => copy line)
-  for edit line in lines {
+  last = lines.size - 1
+  for at, edit line in lines {
+    if at < last and line.ends_with("\r") { _ = line.pop() }
     if line.replace(" ", "").replace("\t", "").is_empty() { line.clear() }
   }
 

@@ -47,6 +47,8 @@ const media_types: List<Text> = ["", "json", "application/ld+json"]
 
 const margins: List<Text> = ["", "", " ", "\t ", "\u{a0}", " \u{3000}", "\r", "\u{85}", "\u{feff}"]
 
+const line_ends: List<Text> = ["\n", "\r\n"]
+
 const openings: List<Text> = [
   "",
   "",
@@ -109,7 +111,7 @@ pub fn sample_cases(extra: [Text], scale: Scale = :small) -> List<Case> {
   })
 }
 
-// Its lines are often empty, or look like another part of the file.
+// Its lines are often empty, or look like another part of the file, and have either kind of end.
 pub fn sample_description(extra: [Text]) -> Text {
   lines = List.filled_by(up_to(8), _ => match Sim.below(6) {
     0 | 1 => pick(margins)
@@ -117,7 +119,13 @@ pub fn sample_description(extra: [Text]) -> Text {
     else => pick(margins) + pick(openings) + sample_text()
   })
 
-  lines.join("\n")
+  var description = ""
+  for at, line in lines {
+    if at > 0 { description.add(pick(line_ends)) }
+    description.add(line)
+  }
+
+  description
 }
 
 fn up_to(most: Int) -> Int { Sim.below(most + 1) }
