@@ -15,6 +15,8 @@
 9. Every line of my description that isn't empty is under the title, in order.
 10. With no description, the file is exactly as it was before features could have one.
 11. A program that uses the package as README.md shows can be released.
+12. A description gives the same file whether its lines end in line feeds or in Windows line ends.
+13. A feature with no Windows line end in its description is written exactly as it was before those counted as line ends.
 
 ## Other rules
 - The file is Gherkin, with English keywords. `\u{…}` is added for just the text that Gherkin would lose, however ordinary: `I type {text}` with an empty value is `I type\u{20}`, and the tag "needs review" is `@needs\u{20}review`. No text is trimmed or refused.
@@ -33,4 +35,5 @@
 - A block's value that varies goes in the examples like any other, so its line feeds are `\n` there, and its tabs and the spaces at its ends are escaped.
 - A description's line has its first character after any white space escaped, if that begins `@`, `#`, `Background:`, `Rule:`, `Example:`, `Scenario:`, `Scenario Outline:` or `Scenario Template:`. So "Rule: no refunds" is `\u{52}ule: no refunds`. That white space is any of Unicode's that isn't itself escaped.
 - Gherkin takes any other line under the title for the description's, so one that begins with "When", `|`, `"""`, `Examples:` or `Feature:` is left alone.
-- Only spaces and tabs make a description's line empty. A line of one no-break space is written as it is, and a line of one carriage return is `\u{d}`.
+- Only spaces and tabs make a description's line empty. A line of one no-break space is written as it is, and a line of one carriage return that's no part of a Windows line end is `\u{d}`.
+- Only a description has Windows line ends. Titles, names, tags, steps, blocks and cells keep every carriage return, as `\u{d}`.

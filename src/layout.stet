@@ -77,8 +77,11 @@ fn add_description(edit out: Text, description: Str) {
   claim if before.takes_description() { reader_after(out) == before.with_description(read) }
   claim if read.size == 0 { out == old out }
 
-  texts = description.split('\n').list()
-  spec parts = description.bytes.parts('\n')
+  // Str's `lines` knows both line ends too, but it would drop a byte order mark.
+  unified = description.replace("\r\n", "\n")
+  texts = unified.split('\n').list()
+  spec parts = unified.bytes.parts('\n')
+  proof replacing_keeps_lines(description)
   first = texts.find_where(line => has_content(line)) else return
   last = texts.find_last_where(line => has_content(line)) else return
   for at, line in texts {

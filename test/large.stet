@@ -220,4 +220,5 @@ fn main() {
   check("wide table", wide_table(), wide_table_text())
   check("whole tables", many_whole_tables(), many_whole_tables_text())
   check("description", [], long_description_text(), long_description())
+  check("line ends", [], long_description_text(), long_description().replace("\n", "\r\n"))
 }
