@@ -59,14 +59,5 @@ proof fn first_line_is_kept(text: [u8], end: Int) {
   if end > 0 and text[end - 1] == '\r' {
     prove appears_at(text, "\r\n", end - 1)
     prove text.find_bytes("\r\n") == some(end - 1)
-  } else if text.find_bytes("\r\n") is some(at) {
-    prove at > end
-    prove appears_at(rest, "\r\n", at - end - 1)
-    prove if rest.find_bytes("\r\n") is some(next) { appears_at(text, "\r\n", end + 1 + next) }
-    prove rest.find_bytes("\r\n") == some(at - end - 1)
-    prove rest[at - end + 1..] == text[at + 2..]
-  } else {
-    prove if rest.find_bytes("\r\n") is some(next) { appears_at(text, "\r\n", end + 1 + next) }
-    prove rest.find_bytes("\r\n") is none
   }
 }
