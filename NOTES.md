@@ -1,7 +1,7 @@
 # Notes
 
 ## Open questions about the spec
-- Is it right to escape a description's line that Gherkin would take for another part of the file? The ticket escapes a description only as in the middle of a title. But then the line "Scenario: Refunds" would add a case, "@shop" would tag one, and "# Scope" would be a comment, against rules 1, 3 and 4. So those rules win, on just such lines (see the other rules).
+None.
 
 ## Rules that must always hold
 1. Expanding the shared setup and the tables gives back my cases: none is lost, added or changed, and their steps are in order.
