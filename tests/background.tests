@@ -1,6 +1,5 @@
 import scenarios { Case, Step, given, then, when }
-
-fn case_of(take steps: List<Step>) -> Case { Case { name: "A case", steps } }
+import ./helpers { case_of }
 
 test "the setup that every case begins with is written once" {
   shop = [given("a shop"), given(`{count} hats`, ["3"])]

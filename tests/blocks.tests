@@ -1,4 +1,5 @@
-import scenarios { Case, Step, given, then, when }
+import scenarios { Case, given, then, when }
+import ./helpers { case_of, refusal }
 
 // A file's lines are given one by one here, since they have Stet's own """ in them.
 fn lines_of(title: Str, cases: [Case]) -> List<Text> {
@@ -6,8 +7,6 @@ fn lines_of(title: Str, cases: [Case]) -> List<Text> {
   expect text.ends_with("\n")
   text[..text.size - 1].split('\n').map(line => copy line)
 }
-
-fn lone_step(take step: Step) -> Case { Case { name: "A", steps: [step] } }
 
 test "a plain block is written under its step" {
   step = then("the body is:").with_plain_block("\{\n  \"name\": \"ann\"\n}\n", "json")
@@ -85,13 +84,13 @@ test "an empty block has no lines, and only an empty line has no indentation" {
     (" \n\n\ta ", ["       ", "", "      \ta "]),
   )
 
-  expect lines_of("", [lone_step(given("a note").with_plain_block(text))])[4..]
+  expect lines_of("", [case_of([given("a note").with_plain_block(text)])])[4..]
     == [`      """`] + lines + [`      """`]
 }
 
 test "values and the text beside them can't spell a fence or an escape" {
   step = given("a note").with_block("\{a}\"\n\\\{b}", [`""`, `u{20}`])
-  expect lines_of("", [lone_step(step)])[5..7] == [`      \"\"\"`, `      \u{5c}u{20}`]
+  expect lines_of("", [case_of([step])])[5..7] == [`      \"\"\"`, `      \u{5c}u{20}`]
 }
 
 test "blocks match only if their media types and patterns do" {
@@ -105,7 +104,7 @@ test "blocks match only if their media types and patterns do" {
     (step, false),
   )
 
-  cases = [when(`I send {n}`, ["1"]).with_plain_block(`{a}`, "json"), other].map(lone_step)
+  cases = [case_of([when(`I send {n}`, ["1"]).with_plain_block(`{a}`, "json")]), case_of([other])]
   expect scenarios.write("", cases).contains("Outline") == is_folded
   expect scenarios.fold("", cases).expand() == cases
 }
@@ -113,7 +112,7 @@ test "blocks match only if their media types and patterns do" {
 test "a step is in the background only if its block is the same in every case" {
   second = each("ann", "bo")
   cases = ["ann", second].map(name => {
-    Case { name: "A", steps: [given("a note").with_block(`Hi {name}`, [name]), then("done")] }
+    case_of([given("a note").with_block(`Hi {name}`, [name]), then("done")])
   })
 
   lines = lines_of("", cases)
@@ -121,20 +120,17 @@ test "a step is in the background only if its block is the same in every case" {
   expect lines[5] == if second == "ann" { "      Hi ann" } else { "      Hi <name>" }
 }
 
-fn refusal(step: Step, pattern: Str, media_type: Str) -> Text {
-  _ = step.with_block(pattern, [], media_type) catch e { return "{e}" }
-  "accepted"
-}
-
 test "a bad block is refused, saying what's wrong" {
   step = when(`I send {{{n}}}`, ["1"])
-  expect refusal(step, `{a}`, "") == `the pattern "{a}" has 1 slot, but was given 0 values`
-  expect refusal(step, `{`, "")
+  full = step.with_plain_block(`{`)
+  expect refusal(() => step.with_block(`{a}`, []))
+    == `the pattern "{a}" has 1 slot, but was given 0 values`
+  expect refusal(() => step.with_block(`{`, []))
     == `in the pattern "{", a { is never closed (write {{ for a literal one)`
-  expect refusal(step, "a", "my json")
+  expect refusal(() => step.with_block("a", [], "my json"))
     == `the step "I send {{{n}}}" can't have a block of type "my json": `
       + "a media type has only ASCII letters, digits and +-./_"
-  expect refusal(step.with_plain_block(`{`), "a", "")
+  expect refusal(() => full.with_block("a", []))
     == `the step "I send {{{n}}}" already has a block or a table`
   expect step.with_plain_block("a", "my json") fails scenarios.InvalidStep {
     problem: :bad_media_type("my json"),
@@ -151,6 +147,7 @@ test "a media type may have every character that README.md allows, and no other"
   allowed = "abcdefghijklmnopqrstuvwxyzABCDEFGHIJKLMNOPQRSTUVWXYZ0123456789+-./_"
   for code in 0..0x800 {
     c = Char.of(u32(code)) else continue
-    expect (refusal(given("a"), "", "a{c}b") == "accepted") == allowed.contains("{c}")
+    answer = refusal(() => given("a").with_block("", [], "a{c}b"))
+    expect (answer == "accepted") == allowed.contains("{c}")
   }
 }

@@ -1,5 +1,5 @@
 import scenarios { Case, Step }
-import unicode
+import ./helpers { divider_places }
 import ./reader { Carried, ReadCase, ReadStep, outside_blocks, read_feature }
 import ./samples { Scale, sample_cases }
 
@@ -48,16 +48,10 @@ test "each step's table lines up, and so do all of an outline's, at any size" (e
       .split_where(line => line.trim().cut(' ').0 is "Given" | "When" | "Then" | "And") {
     examples_start = part.find("    Examples:") else part.size
     for lines in [part[..examples_start], part[examples_start..]] {
-      widths = lines.filter(line => line.trim().starts_with("|")).map(cell_widths)
-      expect widths.all(row => row == widths[0] and row[0] == 6)
+      places = lines.filter(line => line.trim().starts_with("|")).map(divider_places)
+      expect places.all(row => row == places[0] and row[0] == 6)
     }
   }
-}
-
-// Returns the width on a screen of what comes before, between and after a row's dividers.
-fn cell_widths(line: Str) -> List<Int> {
-  masked = line.replace(`\\`, "..").replace(`\|`, "..")
-  masked.split('|').map(piece => unicode.display_width(piece))
 }
 
 fn model_background(cases: [Case]) -> List<Step> {

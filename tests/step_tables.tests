@@ -1,4 +1,5 @@
-import scenarios { Case, InvalidStep, Step, given, then, when }
+import scenarios { Case, InvalidStep, given, then, when }
+import ./helpers { case_of, refusal }
 
 fn basket(name: Str, take rows: List<List<Text>>, total: Str, is_whole: Bool = false) -> Case {
   setup = given("my basket has:").with_table(["item", "qty"], rows, is_whole)
@@ -9,8 +10,6 @@ fn purchase(price: Str, count: Str) -> Case {
   prices = given("these prices:").with_table(["item", "Price (£)"], [["a|b", price]])
   Case { name: "Buy", steps: [prices, when(`I buy {n}`, [count])] }
 }
-
-fn lone_step(take step: Step) -> Case { Case { name: "A", steps: [step] } }
 
 test "tables with as many rows fold, with a column for each cell that varies" {
   cases = [
@@ -111,7 +110,7 @@ test "a cell is an unnamed slot if its heading couldn't be a slot's name" {
 test "columns are shared and numbered in reading order, clear of the table's own text" {
   cases = ["1", "2"].map(n => {
     rows: List<List<Text>> = [["x{n}", "y{n}", "<b>"], [n, "z{n}", ""]]
-    lone_step(when(`I add {a}`, [n]).with_table(["a", "b", "<a 2>"], rows))
+    case_of([when(`I add {a}`, [n]).with_table(["a", "b", "<a 2>"], rows)])
   })
 
   expect scenarios.write("", cases).lines()[3..] == [
@@ -133,7 +132,7 @@ test "a table may have no rows, and each has its own widths" {
     given("some").with_table(["a", "a"], [["日本語", `\`]]),
   ]
 
-  expect scenarios.write("", [Case { name: "A", steps }]).lines()[3..] == [
+  expect scenarios.write("", [case_of(steps)]).lines()[3..] == [
     "    Given none",
     `      |  | \u{20}a\n |`,
     "    And some",
@@ -155,24 +154,23 @@ test "tables match only if their headings, marks, numbers of rows and literal ce
     (step, false),
   )
 
-  cases = [when(`I add {n}`, ["1"]).with_table(["a"], [["x"]], is_whole), other].map(lone_step)
+  first = when(`I add {n}`, ["1"]).with_table(["a"], [["x"]], is_whole)
+  cases = [case_of([first]), case_of([other])]
   expect scenarios.write("", cases).contains("Outline") == is_folded
   expect scenarios.fold("", cases).expand() == cases
 }
 
-fn refusal(step: Step, headings: [Text], rows: [List<Text>]) -> Text {
-  _ = step.with_table(copy headings, copy rows) catch e { return "{e}" }
-  "accepted"
-}
-
 test "a bad table is refused, saying what's wrong" {
   step = given("a basket")
-  expect refusal(step, [], []) == `the table of the step "a basket" has no headings`
-  expect refusal(step, ["item", "qty"], [["hat", "1"], ["sock", "2", "3"], []])
+  expect refusal(() => step.with_table([], []))
+    == `the table of the step "a basket" has no headings`
+  expect refusal(() => step.with_table(["item", "qty"], [["hat", "1"], ["sock", "2", "3"], []]))
     == `the table of the step "a basket" has 2 headings, but row 2 has 3 cells`
-  expect refusal(step, ["item"], [[]])
+  expect refusal(() => step.with_table(["item"], [[]]))
     == `the table of the step "a basket" has 1 heading, but row 1 has 0 cells`
-  expect refusal(each(step.with_plain_block(""), step.with_table(["a"], [])), ["a"], [])
+
+  full = each(step.with_plain_block(""), step.with_table(["a"], []))
+  expect refusal(() => full.with_table(["a"], []))
     == `the step "a basket" already has a block or a table`
   expect step.with_table(["a"], []).with_plain_block("") fails InvalidStep {
     problem: :second_attachment,

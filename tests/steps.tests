@@ -1,4 +1,5 @@
 import scenarios { given, then, when }
+import ./helpers { refusal }
 
 test "a step has a phase and reads as a sentence" {
   step = when(`{who} withdraws {amount}`, ["Ann", "20"])
@@ -6,18 +7,15 @@ test "a step has a phase and reads as a sentence" {
   expect given("a card").phase == :setup and then("it works").phase == :outcome
 }
 
-fn refusal(pattern: Str, values: [Text]) -> Text {
-  _ = given(pattern, copy values) catch e { return "{e}" }
-  "accepted"
-}
-
 test "a refusal names the pattern and what's wrong with it" {
-  expect refusal(`{a} to {b}`, ["1"])
+  expect refusal(() => given(`{a} to {b}`, ["1"]))
     == `the pattern "{a} to {b}" has 2 slots, but was given 1 value`
-  expect refusal("a card", ["1"]) == `the pattern "a card" has 0 slots, but was given 1 value`
-  expect refusal(`a {b`, [])
+  expect refusal(() => given("a card", ["1"]))
+    == `the pattern "a card" has 0 slots, but was given 1 value`
+  expect refusal(() => given(`a {b`, []))
     == `in the pattern "a {b", a { is never closed (write {{ for a literal one)`
-  expect refusal(`b}`, []) == `in the pattern "b}", a } closes nothing (write }} for a literal one)`
-  expect refusal(`{a:1}`, [])
+  expect refusal(() => given(`b}`, []))
+    == `in the pattern "b}", a } closes nothing (write }} for a literal one)`
+  expect refusal(() => given(`{a:1}`, []))
     == `in the pattern "{a:1}", {a:1} isn't a slot: a name has letters, digits, _, - and inner spaces`
 }

@@ -1,0 +1,25 @@
+// Helpers that several files of tests share.
+
+import scenarios { Case, InvalidStep, Step }
+import unicode
+
+// Makes a case whose name and tags don't matter.
+pub fn case_of(take steps: List<Step>) -> Case { Case { name: "A", steps } }
+
+// Returns the words with which a step is refused, or else "accepted".
+pub fn refusal(make_step: fn() -> Step fails InvalidStep) -> Text {
+  _ = make_step() catch e { return "{e}" }
+  "accepted"
+}
+
+// Returns how far across the screen each of a row's dividers is. The last has to end the row.
+pub fn divider_places(line: Str) -> List<Int> {
+  var places = List<Int>(), is_escaped = false
+  for at, byte in line.bytes {
+    if byte == '|' and not is_escaped { places.push(unicode.display_width(line[..at])) }
+    is_escaped = byte == '\\' and not is_escaped
+  }
+
+  expect places.last() == unicode.display_width(line) - 1
+  places
+}
