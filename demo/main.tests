@@ -2,7 +2,7 @@ import system { FakeStdout }
 
 test "the demo prints its feature file" with Stdout = FakeStdout.new() {
   _ = main()
-  expect Stdout.out.utf8_lossy() == """
+  expect Stdout.out.utf8_lossy() == `
     Feature: Cash withdrawals
 
       Background:
@@ -36,7 +36,7 @@ test "the demo prints its feature file" with Stdout = FakeStdout.new() {
         Examples:
           | case      | balance | amount | message                 |
           | I have    | 100     | 150    | Only 100 available      |
-          | the limit | 5000    | 301    | Limit is 300 \\| Call us |
+          | the limit | 5000    | 301    | Limit is 300 \| Call us |
 
-    """
+    `
 }

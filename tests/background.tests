@@ -8,7 +8,7 @@ test "the setup that every case begins with is written once" {
     Case { name: "Looking", steps: copy shop[..] + [then("I see hats")] },
   ]
 
-  expect scenarios.write("Hats", cases) == """
+  expect scenarios.write("Hats", cases) == `
     Feature: Hats
 
       Background:
@@ -22,7 +22,7 @@ test "the setup that every case begins with is written once" {
       Scenario: Looking
         Then I see hats
 
-    """
+    `
 }
 
 test "a step isn't shared if one case begins otherwise" {

@@ -1,27 +1,21 @@
 import scenarios { Case, given, then, when }
 import ./helpers { case_of, refusal }
 
-// A file's lines are given one by one here, since they have Stet's own """ in them.
-fn lines_of(title: Str, cases: [Case]) -> List<Text> {
-  text = scenarios.write(title, cases)
-  expect text.ends_with("\n")
-  text[..text.size - 1].split('\n').map(line => copy line)
-}
-
 test "a plain block is written under its step" {
   step = then("the body is:").with_plain_block("\{\n  \"name\": \"ann\"\n}\n", "json")
-  expect lines_of("API", [Case { name: "Read", steps: [step] }]) == [
-    "Feature: API",
-    "",
-    "  Scenario: Read",
-    "    Then the body is:",
-    `      """json`,
-    `      {`,
-    `        "name": "ann"`,
-    `      }`,
-    "",
-    `      """`,
-  ]
+  expect scenarios.write("API", [Case { name: "Read", steps: [step] }]) == `
+    Feature: API
+
+      Scenario: Read
+        Then the body is:
+          """json
+          {
+            "name": "ann"
+          }
+
+          """
+
+    `
 }
 
 test "a block's value is a placeholder if it varies, and is otherwise written in place" {
@@ -32,24 +26,25 @@ test "a block's value is a placeholder if it varies, and is otherwise written in
   })
 
   expect scenarios.fold("API", cases).expand() == cases
-  expect lines_of("API", cases) == [
-    "Feature: API",
-    "",
-    "  Scenario Outline: Add <case>",
-    "    When I send:",
-    `      """json`,
-    `      {`,
-    `        "name": "<name>",`,
-    `        "age": 30`,
-    `      }`,
-    `      """`,
-    "    Then I see <name>",
-    "",
-    "    Examples:",
-    "      | case | name |",
-    "      | ann  | ann  |",
-    "      | bo   | bo   |",
-  ]
+  expect scenarios.write("API", cases) == `
+    Feature: API
+
+      Scenario Outline: Add <case>
+        When I send:
+          """json
+          {
+            "name": "<name>",
+            "age": 30
+          }
+          """
+        Then I see <name>
+
+        Examples:
+          | case | name |
+          | ann  | ann  |
+          | bo   | bo   |
+
+    `
 }
 
 test "nothing in a block is taken for another part of the file" {
@@ -58,39 +53,63 @@ test "nothing in a block is taken for another part of the file" {
     Case { name: "Greet", steps: [when(`I mail {to}:`, [to]).with_plain_block(body)] }
   })
 
-  expect lines_of("Mail", cases) == [
-    "Feature: Mail",
-    "",
-    "  Scenario Outline: Greet",
-    "    When I mail <to 2>:",
-    `      """`,
-    "      Dear <to>,",
-    `        \"\"\"`,
-    "      Scenario: x",
-    `      # hi | @you\u{d}`,
-    `      """`,
-    "",
-    "    Examples:",
-    "      | to 2 |",
-    "      | ann  |",
-    "      | bo   |",
-  ]
+  expect scenarios.write("Mail", cases) == `
+    Feature: Mail
+
+      Scenario Outline: Greet
+        When I mail <to 2>:
+          """
+          Dear <to>,
+            \"\"\"
+          Scenario: x
+          # hi | @you\u{d}
+          """
+
+        Examples:
+          | to 2 |
+          | ann  |
+          | bo   |
+
+    `
 }
 
 test "an empty block has no lines, and only an empty line has no indentation" {
-  (text, lines) = each<(Text, List<Text>)>(
-    ("", []),
-    ("\n", ["", ""]),
-    (" \n\n\ta ", ["       ", "", "      \ta "]),
-  )
+  steps = ["", "\n", " \n\n\ta "].map(text => given("a note").with_plain_block(text))
+  expect scenarios.write("", [case_of(steps)]) == """
+    Feature:
 
-  expect lines_of("", [case_of([given("a note").with_plain_block(text)])])[4..]
-    == [`      """`] + lines + [`      """`]
+      Scenario: A
+        Given a note
+          \"""
+          \"""
+        And a note
+          \"""
+
+
+          \"""
+        And a note
+          \"""
+          \u{20}
+
+          \ta\u{20}
+          \"""
+
+    """
 }
 
 test "values and the text beside them can't spell a fence or an escape" {
   step = given("a note").with_block("\{a}\"\n\\\{b}", [`""`, `u{20}`])
-  expect lines_of("", [case_of([step])])[5..7] == [`      \"\"\"`, `      \u{5c}u{20}`]
+  expect scenarios.write("", [case_of([step])]) == `
+    Feature:
+
+      Scenario: A
+        Given a note
+          """
+          \"\"\"
+          \u{5c}u{20}
+          """
+
+    `
 }
 
 test "blocks match only if their media types and patterns do" {
@@ -115,7 +134,7 @@ test "a step is in the background only if its block is the same in every case" {
     case_of([given("a note").with_block(`Hi {name}`, [name]), then("done")])
   })
 
-  lines = lines_of("", cases)
+  lines = scenarios.write("", cases).lines()
   expect lines.has("  Background:") == (second == "ann")
   expect lines[5] == if second == "ann" { "      Hi ann" } else { "      Hi <name>" }
 }

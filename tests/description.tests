@@ -14,7 +14,7 @@ fn two_sales() -> List<Case> {
 
 test "a description is written straight under the title" {
   description = "As a shopper\nI want to buy hats\nSo that I stay dry"
-  expect scenarios.write("Selling hats", one_sale(), description) == """
+  expect scenarios.write("Selling hats", one_sale(), description) == `
     Feature: Selling hats
       As a shopper
       I want to buy hats
@@ -23,17 +23,17 @@ test "a description is written straight under the title" {
       Scenario: Buy
         When I buy a hat
 
-    """
+    `
 }
 
 test "a description with only empty lines is the same as none" {
-  expected = """
+  expected = `
     Feature: Selling hats
 
       Scenario: Buy
         When I buy a hat
 
-    """
+    `
 
   expect scenarios.write("Selling hats", one_sale()) == expected
   expect scenarios.write("Selling hats", one_sale(), each("", "\n \t\n", "\r\n \r\n")) == expected
@@ -41,7 +41,7 @@ test "a description with only empty lines is the same as none" {
 
 test "a description keeps its shape, and plays no part in folding" {
   description = "\nWe sell <n> hats a day.\n \t\nNot covered:\n  - refunds\n  - gift cards\n"
-  expected = """
+  expected = `
     Feature: Selling hats
       We sell <n> hats a day.
 
@@ -61,7 +61,7 @@ test "a description keeps its shape, and plays no part in folding" {
           | 1 |
           | 2 |
 
-    """
+    `
 
   expect scenarios.write("Selling hats", two_sales(), description) == expected
 
@@ -71,78 +71,110 @@ test "a description keeps its shape, and plays no part in folding" {
 }
 
 test "with no cases, the file ends with the description" {
-  expect scenarios.write("", [], "Nothing was recorded.") == "Feature:\n  Nothing was recorded.\n"
-  expect scenarios.write("", [], "\n\n\ta \n\n \nb\t\n\n") == "Feature:\n  \ta \n\n\n  b\t\n"
+  expect scenarios.write("", [], "Nothing was recorded.") == `
+    Feature:
+      Nothing was recorded.
+
+    `
+
+  expect scenarios.write("", [], "\n\n\ta \n\n \nb\t\n\n") == """
+    Feature:
+      \ta\u{20}
+
+
+      b\t
+
+    """
 }
 
 test "a description isn't a pattern, and is escaped like the middle of a title" {
   description = `In £ | ¥, as {set} by 日本` + "\r\n" + `See C:\hats and \u{41}`
-  expected: List<Text> = [
-    "Feature: Prices\n",
-    `  In £ | ¥, as {set} by 日本` + "\n",
-    `  See C:\hats and \u{5c}u{41}` + "\n",
-  ]
+  expect scenarios.write("Prices", [], description) == `
+    Feature: Prices
+      In £ | ¥, as {set} by 日本
+      See C:\hats and \u{5c}u{41}
 
-  expect scenarios.write("Prices", [], description) == expected.join("")
+    `
 }
 
 test "only spaces and tabs make a line empty" {
-  expect scenarios.write("", [], "\u{a0}\n\r\r\n") == "Feature:\n  \u{a0}\n" + `  \u{d}` + "\n"
+  expect scenarios.write("", [], "\u{a0}\n\r\r\n") == """
+    Feature:
+      \u{a0}
+      \\u\{d}
+
+    """
 }
 
 test "a Windows line end is a line end" {
   description = "\r\nWe sell hats.\r\n \t\r\nNot covered: \r\n  - refunds\r\n"
-  expected = "Feature: Selling hats\n  We sell hats.\n\n  Not covered: \n    - refunds\n\n"
-    + "  Scenario: Buy\n    When I buy a hat\n"
+  expected = """
+    Feature: Selling hats
+      We sell hats.
+
+      Not covered:\u{20}
+        - refunds
+
+      Scenario: Buy
+        When I buy a hat
+
+    """
 
   expect scenarios.write("Selling hats", one_sale(), description) == expected
   expect scenarios.fold("Selling hats", one_sale(), description).text() == expected
 }
 
 test "any other carriage return in a description is escaped" {
-  expected: List<Text> = [
-    "Feature: T\n",
-    `  a\u{d}b\u{d}` + "\n",
-    "  c\n",
-    `  \u{23} Scope` + "\n",
-    `  d\u{d}` + "\n",
-  ]
+  expect scenarios.write("T", [], "a\rb\r\r\nc\n# Scope\r\nd\r") == `
+    Feature: T
+      a\u{d}b\u{d}
+      c
+      \u{23} Scope
+      d\u{d}
 
-  expect scenarios.write("T", [], "a\rb\r\r\nc\n# Scope\r\nd\r") == expected.join("")
+    `
 }
 
 test "a block keeps its Windows line ends" {
   get = Case { name: "Get", steps: [when("I send:").with_plain_block("GET /\r\nHost: x")] }
-  expected: List<Text> = [
-    "Feature: T\n  Raw\n  requests\n\n",
-    "  Scenario: Get\n    When I send:\n",
-    `      """` + "\n",
-    `      GET /\u{d}` + "\n",
-    "      Host: x\n",
-    `      """` + "\n",
-  ]
+  expect scenarios.write("T", [get], "Raw\r\nrequests") == `
+    Feature: T
+      Raw
+      requests
 
-  expect scenarios.write("T", [get], "Raw\r\nrequests") == expected.join("")
+      Scenario: Get
+        When I send:
+          """
+          GET /\u{d}
+          Host: x
+          """
+
+    `
 }
 
 test "a description keeps a byte order mark" {
-  expect scenarios.write("", [], "\u{feff}a\r\n") == "Feature:\n" + `  \u{feff}a` + "\n"
+  expect scenarios.write("", [], "\u{feff}a\r\n") == `
+    Feature:
+      \u{feff}a
+
+    `
 }
 
 test "a description can't add a case, a shared step or a tag" {
   description = "# Scope\nBackground:\nGiven a sale\n  Scenario: Refund\nWhen it rains\n@wip"
-  expect scenarios.write("Selling hats", one_sale(), description).lines() == [
-    "Feature: Selling hats",
-    `  \u{23} Scope`,
-    `  \u{42}ackground:`,
-    "  Given a sale",
-    `    \u{53}cenario: Refund`,
-    "  When it rains",
-    `  \u{40}wip`,
-    "",
-    "  Scenario: Buy",
-    "    When I buy a hat",
-  ]
+  expect scenarios.write("Selling hats", one_sale(), description) == `
+    Feature: Selling hats
+      \u{23} Scope
+      \u{42}ackground:
+      Given a sale
+        \u{53}cenario: Refund
+      When it rains
+      \u{40}wip
+
+      Scenario: Buy
+        When I buy a hat
+
+    `
 }
 
 test "reading the file gives back the description, and the same cases" (extra: List<Text>) {

@@ -1,4 +1,7 @@
 // Helpers that several files of tests share.
+//
+// A test gives the file that it expects as one multi-line string. That's a raw one, in backticks,
+// unless it has to spell out a character that can't be seen, or to interpolate.
 
 import scenarios { Case, InvalidStep, Step }
 import unicode

@@ -1,4 +1,5 @@
 import scenarios { Case, given, then, when }
+import ./helpers { case_of }
 
 fn withdrawal(name: Str, who: Str, amount: Str, left: Str) -> Case {
   steps = [
@@ -12,7 +13,7 @@ fn withdrawal(name: Str, who: Str, amount: Str, left: Str) -> Case {
 
 test "cases that differ only in values become one table" {
   cases = [withdrawal("Some", "Ann", "20", "80"), withdrawal("Everything", "Bo", "100", "0")]
-  expect scenarios.write("Cash", cases) == """
+  expect scenarios.write("Cash", cases) == `
     Feature: Cash
 
       Background:
@@ -27,44 +28,70 @@ test "cases that differ only in values become one table" {
           | Some       | Ann | 20     | 80       |
           | Everything | Bo  | 100    | 0        |
 
-    """
+    `
 }
 
-// Returns the trimmed lines for cases that have one name, and one step with each of these values.
-fn lines_for(pattern: Str, rows: [List<Text>]) -> List<Text> {
-  text = scenarios.write("", rows.map(values => Case { name: "A", steps: [when(pattern, values)] }))
-  text.lines()[1..].filter(line => not line.is_empty()).map(line => copy line.trim())
+// Writes a case for each of these rows of values, whose one step has this pattern.
+fn file_for(pattern: Str, rows: [List<Text>]) -> Text {
+  scenarios.write("", rows.map(values => case_of([when(pattern, values)])))
 }
 
 test "a slot with no name is headed as a value" {
-  expect lines_for(`I add {} to {}`, [["1", "2"], ["3", "4"]]) == [
-    "Scenario Outline: A",
-    "When I add <value> to <value 2>",
-    "Examples:",
-    "| value | value 2 |",
-    "| 1     | 2       |",
-    "| 3     | 4       |",
-  ]
+  expect file_for(`I add {} to {}`, [["1", "2"], ["3", "4"]]) == `
+    Feature:
+
+      Scenario Outline: A
+        When I add <value> to <value 2>
+
+        Examples:
+          | value | value 2 |
+          | 1     | 2       |
+          | 3     | 4       |
+
+    `
 }
 
 test "cases with no value that varies stay plain scenarios" {
-  expect lines_for(`I add {n}`, [["1"], ["1"]])
-    == ["Scenario: A", "When I add 1", "Scenario: A", "When I add 1"]
+  expect file_for(`I add {n}`, [["1"], ["1"]]) == `
+    Feature:
+
+      Scenario: A
+        When I add 1
+
+      Scenario: A
+        When I add 1
+
+    `
 }
 
 test "literal text isn't taken for a placeholder or a divider" {
-  expect lines_for(`I type <a> | {a} {b}`, [["<b>", "x|y"], [`z\`, " "]]) == [
-    "Scenario Outline: A",
-    "When I type <a> | <a 2> <b 2>",
-    "Examples:",
-    `| a 2 | b 2    |`,
-    `| <b> | x\|y   |`,
-    `| z\\ | \u{20} |`,
-  ]
+  expect file_for(`I type <a> | {a} {b}`, [["<b>", "x|y"], [`z\`, " "]]) == `
+    Feature:
+
+      Scenario Outline: A
+        When I type <a> | <a 2> <b 2>
+
+        Examples:
+          | a 2 | b 2    |
+          | <b> | x\|y   |
+          | z\\ | \u{20} |
+
+    `
 }
 
 test "a value and the text beside it can't spell a placeholder" {
-  expect lines_for(`I type <{a}> {b}`, [["b", "1"], ["i", "2"]])[1] == "When I type <<a>> <b 2>"
+  expect file_for(`I type <{a}> {b}`, [["b", "1"], ["i", "2"]]) == `
+    Feature:
+
+      Scenario Outline: A
+        When I type <<a>> <b 2>
+
+        Examples:
+          | a | b 2 |
+          | b | 1   |
+          | i | 2   |
+
+    `
 }
 
 test "the words that every name begins with are the outline's title" {
@@ -108,7 +135,16 @@ test "a heading also keeps clear of the background, the tags and the names" {
 test "any number of cases that differ only in values are one table" {
   count = each(2, 9, 12, 21, 100, 257, 1025)
   values = List.filled_by(count, n => n.zero_pad(4))
-  expect lines_for(`I add {size}`, values.map(value => [value]))
-    == ["Scenario Outline: A", "When I add <size>", "Examples:", "| size |"]
-      + values.map(value => "| {value} |")
+  rows = values.map(value => "      | {value} |").join("\n")
+  expect file_for(`I add {size}`, values.map(value => [value])) == """
+    Feature:
+
+      Scenario Outline: A
+        When I add <size>
+
+        Examples:
+          | size |
+    {rows}
+
+    """
 }

@@ -15,7 +15,7 @@ test "a case is written as a scenario" {
     ],
   }
 
-  expect scenarios.write("Payments", [case]) == """
+  expect scenarios.write("Payments", [case]) == `
     Feature: Payments
 
       @cards @slow
@@ -28,23 +28,33 @@ test "a case is written as a scenario" {
         Then it's refused
         And I'm told why
 
-    """
+    `
 }
 
 test "a feature may have no cases, and a case no steps" {
-  expect scenarios.write("Nothing yet", []) == "Feature: Nothing yet\n"
-  expect scenarios.write("", [Case { name: "", steps: [] }]) == "Feature:\n\n  Scenario:\n"
+  expect scenarios.write("Nothing yet", []) == `
+    Feature: Nothing yet
+
+    `
+
+  expect scenarios.write("", [Case { name: "", steps: [] }]) == `
+    Feature:
+
+      Scenario:
+
+    `
 }
 
 test "text can't start a line of its own, or vanish" {
   steps = [when(`I type {text}`, ["a\nThen b "]), then(`{reply}`, [""])]
   text = scenarios.write("A\nB", [Case { name: " C", tags: ["d @e", ""], steps }])
-  expect text.lines() == [
-    `Feature: A\u{a}B`,
-    "",
-    `  @d\u{20}\u{40}e @\u{}`,
-    `  Scenario: \u{20}C`,
-    `    When I type a\u{a}Then b\u{20}`,
-    `    Then \u{}`,
-  ]
+  expect text == `
+    Feature: A\u{a}B
+
+      @d\u{20}\u{40}e @\u{}
+      Scenario: \u{20}C
+        When I type a\u{a}Then b\u{20}
+        Then \u{}
+
+    `
 }

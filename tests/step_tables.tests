@@ -19,7 +19,7 @@ test "tables with as many rows fold, with a column for each cell that varies" {
   ]
 
   expect scenarios.fold("Shop", cases).expand() == [0, 2, 1].map(at => cases[at])
-  expect scenarios.write("Shop", cases) == """
+  expect scenarios.write("Shop", cases) == `
     Feature: Shop
 
       Scenario Outline: Two
@@ -40,7 +40,7 @@ test "tables with as many rows fold, with a column for each cell that varies" {
           | hat  | 1   |
         Then I pay 10
 
-    """
+    `
 }
 
 test "whole tables that differ don't fold" {
@@ -49,7 +49,7 @@ test "whole tables that differ don't fold" {
     basket("Two", [["hat", "1"], ["sock", "12"]], "34", is_whole: true),
   ]
 
-  expect scenarios.write("Shop", cases) == """
+  expect scenarios.write("Shop", cases) == `
     Feature: Shop
 
       Scenario: Two
@@ -66,17 +66,17 @@ test "whole tables that differ don't fold" {
           | sock | 12  |
         Then I pay 34
 
-    """
+    `
 }
 
 test "a table that's the same in every case goes in the background" {
-  expect scenarios.write("Shop", [purchase("10", "1"), purchase("10", "2")]) == """
+  expect scenarios.write("Shop", [purchase("10", "1"), purchase("10", "2")]) == `
     Feature: Shop
 
       Background:
         Given these prices:
           | item | Price (£) |
-          | a\\|b | 10        |
+          | a\|b | 10        |
 
       Scenario Outline: Buy
         When I buy <n>
@@ -86,17 +86,17 @@ test "a table that's the same in every case goes in the background" {
           | 1 |
           | 2 |
 
-    """
+    `
 }
 
 test "a cell is an unnamed slot if its heading couldn't be a slot's name" {
-  expect scenarios.write("Shop", [purchase("10", "1"), purchase("9", "2")]) == """
+  expect scenarios.write("Shop", [purchase("10", "1"), purchase("9", "2")]) == `
     Feature: Shop
 
       Scenario Outline: Buy
         Given these prices:
           | item | Price (£) |
-          | a\\|b | <value>   |
+          | a\|b | <value>   |
         When I buy <n>
 
         Examples:
@@ -104,7 +104,7 @@ test "a cell is an unnamed slot if its heading couldn't be a slot's name" {
           | 10    | 1 |
           | 9     | 2 |
 
-    """
+    `
 }
 
 test "columns are shared and numbered in reading order, clear of the table's own text" {
@@ -113,17 +113,21 @@ test "columns are shared and numbered in reading order, clear of the table's own
     case_of([when(`I add {a}`, [n]).with_table(["a", "b", "<a 2>"], rows)])
   })
 
-  expect scenarios.write("", cases).lines()[3..] == [
-    "    When I add <a>",
-    "      | a     | b     | <a 2> |",
-    "      | <a 3> | <b 2> | <b>   |",
-    "      | <a>   | <b 3> |       |",
-    "",
-    "    Examples:",
-    "      | a | a 3 | b 2 | b 3 |",
-    "      | 1 | x1  | y1  | z1  |",
-    "      | 2 | x2  | y2  | z2  |",
-  ]
+  expect scenarios.write("", cases) == `
+    Feature:
+
+      Scenario Outline: A
+        When I add <a>
+          | a     | b     | <a 2> |
+          | <a 3> | <b 2> | <b>   |
+          | <a>   | <b 3> |       |
+
+        Examples:
+          | a | a 3 | b 2 | b 3 |
+          | 1 | x1  | y1  | z1  |
+          | 2 | x2  | y2  | z2  |
+
+    `
 }
 
 test "a table may have no rows, and each has its own widths" {
@@ -132,13 +136,17 @@ test "a table may have no rows, and each has its own widths" {
     given("some").with_table(["a", "a"], [["日本語", `\`]]),
   ]
 
-  expect scenarios.write("", [case_of(steps)]).lines()[3..] == [
-    "    Given none",
-    `      |  | \u{20}a\n |`,
-    "    And some",
-    "      | a      | a  |",
-    `      | 日本語 | \\ |`,
-  ]
+  expect scenarios.write("", [case_of(steps)]) == `
+    Feature:
+
+      Scenario: A
+        Given none
+          |  | \u{20}a\n |
+        And some
+          | a      | a  |
+          | 日本語 | \\ |
+
+    `
 }
 
 test "tables match only if their headings, marks, numbers of rows and literal cells do" {

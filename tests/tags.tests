@@ -11,7 +11,7 @@ test "shared tags go on the outline, and each list of others gets one table" {
     payment("2", ["cards"]),
   ]
 
-  expect scenarios.write("Payments", cases) == """
+  expect scenarios.write("Payments", cases) == `
     Feature: Payments
 
       @cards
@@ -28,7 +28,7 @@ test "shared tags go on the outline, and each list of others gets one table" {
           | amount  |
           | 1000000 |
 
-    """
+    `
 }
 
 test "tags keep their order and their repeats" {
