@@ -1,5 +1,6 @@
 import scenarios { Case, given, when }
-import ./reader { ends_description, read_feature }
+import ./model
+import ./reader { read_feature }
 import ./samples { sample_cases, sample_description }
 
 fn one_sale() -> List<Case> { [Case { name: "Buy", steps: [when("I buy a hat")] }] }
@@ -181,7 +182,7 @@ test "reading the file gives back the description, and the same cases" (extra: L
   for _ in 0..10 {
     (cases, description) = (sample_cases(extra), sample_description(extra))
     var expected = read_feature(scenarios.write("Samples", cases))
-    expected.description = model_lines(description)
+    expected.description = model.description_lines(description)
     expect read_feature(scenarios.write("Samples", cases, description)) == expected
   }
 }
@@ -191,7 +192,7 @@ test "a description adds the lines of a plain model, and changes nothing else" (
     (cases, description) = (sample_cases(extra), sample_description(extra))
     without = scenarios.fold("Samples", cases)
     var expected = without.text()
-    expected.insert("Feature: Samples\n".size, model_lines(description).map(model_line).join(""))
+    expected.insert("Feature: Samples\n".size, model.description_text(description))
 
     feature = scenarios.fold("Samples", cases, description)
     expect feature.text() == expected and feature.expand() == without.expand()
@@ -206,37 +207,4 @@ test "a description gives the same file with either kind of line end" (extra: Li
     expected = scenarios.write("Samples", one_sale(), lines.join("\n"))
     expect scenarios.write("Samples", one_sale(), lines.join("\r\n")) == expected
   }
-}
-
-fn model_lines(description: Str) -> List<Text> {
-  var lines: List<Text> = description.split('\n').map(line => copy line)
-  last = lines.size - 1
-  for at, edit line in lines {
-    if at < last and line.ends_with("\r") { _ = line.pop() }
-    if line.replace(" ", "").replace("\t", "").is_empty() { line.clear() }
-  }
-
-  while lines.first() == "" { _ = lines.remove(0) }
-  while lines.last() == "" { _ = lines.pop() }
-  lines
-}
-
-fn model_line(line: Text) -> Text {
-  if line.is_empty() { return "\n" }
-  written = line.split('\t').map(as_in_title).join("\t")
-  if not ends_description(written) { return "  {written}\n" }
-
-  chars = written.char_list()
-  start = chars.find_where(c => not c.is_space()) else panic("the line is blank")
-  var out = "  "
-  for at, c in chars {
-    out.add(if at == start { "\\u\{{Int(c).hex(1)}}" } else { "{c}" })
-  }
-
-  out + "\n"
-}
-
-fn as_in_title(text: Str) -> Text {
-  file = scenarios.write("({text})", [])
-  copy file["Feature: (".size..file.size - ")\n".size]
 }

@@ -5,6 +5,7 @@
 
 import scenarios { Case, InvalidStep, Step }
 import unicode
+import ./reader { ReadAttachment, ReadCase, ReadStep }
 
 // Makes a case whose name and tags don't matter.
 pub fn case_of(take steps: List<Step>) -> Case { Case { name: "A", steps } }
@@ -25,4 +26,25 @@ pub fn divider_places(line: Str) -> List<Int> {
 
   expect places.last() == unicode.display_width(line) - 1
   places
+}
+
+// Returns all that the file should show of a case.
+pub fn as_read(case: Case) -> ReadCase {
+  ReadCase { name: case.name, tags: case.tags, steps: case.steps.map(as_read_step) }
+}
+
+pub fn as_read_step(step: Step) -> ReadStep {
+  keyword = match step.phase {
+    :setup => "Given"
+    :action => "When"
+    :outcome => "Then"
+  }
+
+  attachment: ReadAttachment = match step.attachment {
+    none => :nothing
+    some(:block(block)) => :block(block.media_type, block.text())
+    some(:table(table)) => :table([table.headings] + table.rows)
+  }
+
+  ReadStep { keyword, sentence: step.sentence(), attachment }
 }

@@ -7,17 +7,17 @@ import unicode
 pub data ReadCase { name: Text, tags: List<Text>, steps: List<ReadStep> }
 
 // The keyword is "Given", "When" or "Then".
-pub data ReadStep { keyword: Text, sentence: Text, carried: Carried }
+pub data ReadStep { keyword: Text, sentence: Text, attachment: ReadAttachment }
 
 // A block has a media type and a text. A table's first row is its headings.
-pub type Carried = nothing | block(Text, Text) | table(List<List<Text>>)
+pub type ReadAttachment = nothing | block(Text, Text) | table(List<List<Text>>)
 
 // A scenario's cases. The other fields are an outline's, and are empty for a plain scenario.
 pub data ReadScenario {
   cases: List<ReadCase>,
   title: Text = "",
   tags: List<Text> = [],
-  table_tags: List<List<Text>> = [],
+  examples_tags: List<List<Text>> = [],
   headings: List<Text> = [],
   rows: List<List<Text>> = [],
 }
@@ -123,9 +123,9 @@ fn has_examples_next(lines: [Text]) -> Bool {
 }
 
 fn read_examples(edit lines: List<Text>, outline: ReadCase, edit scenario: ReadScenario) {
-  table_tags = read_tags(edit lines)
-  scenario.table_tags.push(table_tags)
-  tags = outline.tags + table_tags
+  examples_tags = read_tags(edit lines)
+  scenario.examples_tags.push(examples_tags)
+  tags = outline.tags + examples_tags
   expect read_line(edit lines, "Examples:") == ""
   headings = read_row(edit lines) else panic("a table has no headings")
   expect scenario.rows.is_empty() or headings == scenario.headings
@@ -141,14 +141,18 @@ fn read_examples(edit lines: List<Text>, outline: ReadCase, edit scenario: ReadS
 }
 
 fn filled_step(step: ReadStep, headings: [Text], cells: [Text]) -> ReadStep {
-  carried: Carried = match step.carried {
+  attachment: ReadAttachment = match step.attachment {
     :nothing => :nothing
     :block(media_type, text) =>
       :block(substitute(media_type, headings, cells), substitute(text, headings, cells))
     :table(rows) => :table(rows.map(row => row.map(cell => substitute(cell, headings, cells))))
   }
 
-  ReadStep { keyword: step.keyword, sentence: substitute(step.sentence, headings, cells), carried }
+  ReadStep {
+    keyword: step.keyword,
+    sentence: substitute(step.sentence, headings, cells),
+    attachment,
+  }
 }
 
 // Like Cucumber, this fills in one column after another, so it looks for placeholders in values
@@ -223,14 +227,14 @@ fn read_steps(edit lines: List<Text>) -> List<ReadStep> {
     steps.push(ReadStep {
       keyword,
       sentence: unescape(sentence),
-      carried: read_carried(edit lines),
+      attachment: read_attachment(edit lines),
     })
   }
 
   steps
 }
 
-fn read_carried(edit lines: List<Text>) -> Carried {
+fn read_attachment(edit lines: List<Text>) -> ReadAttachment {
   if read_line(edit lines, `"""`) is some(media_type) {
     var texts = List<Text>()
     while lines.pop() is some(line) and line != `"""` {

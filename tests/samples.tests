@@ -69,9 +69,10 @@ const openings: List<Text> = [
 data Wording { pattern: Text, slot_count: Int }
 
 // All of a step but its values.
-data Phrase { phase: Phase, sentence: Wording, carried: Carried }
+data Phrase { phase: Phase, sentence: Wording, attachment: AttachmentShape }
 
-type Carried =
+// All of a block or a table but its values.
+type AttachmentShape =
   | nothing
   | plain_block(Text, Text)
   | block(Wording, Text)
@@ -92,7 +93,7 @@ pub fn sample_cases(extra: [Text], scale: Scale = :small) -> List<Case> {
 
   // Some steps differ only in what they carry.
   for _ in 0..up_to(2) {
-    phrases.push(Phrase { ..pick(phrases), carried: sample_carried(scale) })
+    phrases.push(Phrase { ..pick(phrases), attachment: sample_attachment(scale) })
   }
 
   opening = List.filled_by(up_to(scale.steps), _ => sample_step(pick(phrases), texts))
@@ -145,11 +146,11 @@ fn sample_phrase(scale: Scale) -> Phrase {
   Phrase {
     phase: pick<Phase>([:setup, :setup, :action, :outcome]),
     sentence: sample_wording(scale),
-    carried: if Sim.below(2) == 0 { :nothing } else { sample_carried(scale) },
+    attachment: if Sim.below(2) == 0 { :nothing } else { sample_attachment(scale) },
   }
 }
 
-fn sample_carried(scale: Scale) -> Carried {
+fn sample_attachment(scale: Scale) -> AttachmentShape {
   headings = List.filled_by(1 + up_to(2), _ => sample_text())
   match Sim.below(4) {
     0 => :plain_block(List.filled_by(up_to(3), _ => sample_text()).join("\n"), pick(media_types))
@@ -161,7 +162,7 @@ fn sample_carried(scale: Scale) -> Carried {
 
 fn sample_step(phrase: Phrase, texts: [Text]) -> Step {
   step = Step.new(phrase.phase, phrase.sentence.pattern, picks(texts, phrase.sentence.slot_count))
-  match phrase.carried {
+  match phrase.attachment {
     :nothing => step
     :plain_block(text, media_type) => step.with_plain_block(text, media_type)
     :block(wording, media_type) =>
