@@ -47,6 +47,28 @@ test "a block's value is a placeholder if it varies, and is otherwise written in
     `
 }
 
+test "a block's value that varies is escaped like any other cell" {
+  cases = ["a\nb", "\tc "].map(text => {
+    Case { name: "Save", steps: [when("I save:").with_block(`Note: {text}`, [text])] }
+  })
+
+  expect scenarios.write("Notes", cases) == `
+    Feature: Notes
+
+      Scenario Outline: Save
+        When I save:
+          """
+          Note: <text>
+          """
+
+        Examples:
+          | text         |
+          | a\nb         |
+          | \u{9}c\u{20} |
+
+    `
+}
+
 test "nothing in a block is taken for another part of the file" {
   body = "Dear <to>,\n  \"\"\"\nScenario: x\n# hi | @you\r"
   cases = ["ann", "bo"].map(to => {

@@ -116,6 +116,27 @@ test "the words that every name begins with are the outline's title" {
   expect text.lines().last()?.split('|').get(1)?.trim() == last_cell
 }
 
+test "a slot can share the names' column" {
+  cases = [("A", "x"), ("B", "y")].map(((opened, seen)) => {
+    steps = [when(`I open {case}`, [opened]), then(`I see {case}`, [seen])]
+    Case { name: "Hear {opened}", steps }
+  })
+
+  expect scenarios.write("Court", cases) == `
+    Feature: Court
+
+      Scenario Outline: Hear <case>
+        When I open <case>
+        Then I see <case 2>
+
+        Examples:
+          | case | case 2 |
+          | A    | x      |
+          | B    | y      |
+
+    `
+}
+
 test "a heading also keeps clear of the background, the tags and the names" {
   place = each("background", "tag", "name")
   cases = ["1", "2"].map(amount => {

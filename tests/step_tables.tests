@@ -130,6 +130,28 @@ test "columns are shared and numbered in reading order, clear of the table's own
     `
 }
 
+test "a heading keeps clear of a whole table's cells" {
+  cases = ["1", "2"].map(n => {
+    taking = when(`I take {n} from:`, [n]).with_table(["shelf"], [["<n>"]], is_whole: true)
+    Case { name: "Take", steps: [taking] }
+  })
+
+  expect scenarios.write("Stock", cases) == `
+    Feature: Stock
+
+      Scenario Outline: Take
+        When I take <n 2> from:
+          | shelf |
+          | <n>   |
+
+        Examples:
+          | n 2 |
+          | 1   |
+          | 2   |
+
+    `
+}
+
 test "a table may have no rows, and each has its own widths" {
   steps = [
     given("none").with_table(["", " a\n"], []),

@@ -19,3 +19,15 @@ test "a refusal names the pattern and what's wrong with it" {
   expect refusal(() => given(`{a:1}`, []))
     == `in the pattern "{a:1}", {a:1} isn't a slot: a name has letters, digits, _, - and inner spaces`
 }
+
+test "a call with two faults is refused for one of them" {
+  step = when("I send")
+  expect refusal(() => step.with_block(`{`, [], "my json"))
+    == `the step "I send" can't have a block of type "my json": `
+      + "a media type has only ASCII letters, digits and +-./_"
+
+  full = step.with_plain_block("a")
+  expect refusal(() => full.with_table([], [])) == `the table of the step "I send" has no headings`
+  expect refusal(() => full.with_table(["a"], [[]]))
+    == `the table of the step "I send" has 1 heading, but row 1 has 0 cells`
+}

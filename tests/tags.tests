@@ -35,3 +35,27 @@ test "tags keep their order and their repeats" {
   text = scenarios.write("", [payment("1", ["a", "b", "a"]), payment("2", ["b", "a"])])
   expect text.lines().filter(line => line.has('@')) == ["    @a @b @a", "    @b @a"]
 }
+
+test "plain scenarios that have the same tags are together" {
+  cases = [("A", "x"), ("B", "y"), ("C", "x")].map(((name, tag)) => {
+    Case { name, tags: [tag], steps: [when("I knock")] }
+  })
+
+  expect scenarios.fold("Doors", cases).expand().map(case => case.name) == ["A", "C", "B"]
+  expect scenarios.write("Doors", cases) == `
+    Feature: Doors
+
+      @x
+      Scenario: A
+        When I knock
+
+      @x
+      Scenario: C
+        When I knock
+
+      @y
+      Scenario: B
+        When I knock
+
+    `
+}
