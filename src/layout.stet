@@ -20,7 +20,7 @@ import ./attachments { Attachment, Block, Table }
 import ./cases { Case, Step }
 import ./escapes
 import ./features { Feature }
-import ./filling
+import ./proofs/filling
 import ./grouping
 import ./headings
 import ./lines {

@@ -4,8 +4,8 @@
 // placeholders. Anything else in it that looked like a placeholder would have to lie between two of
 // those, and so be in the case's own sentence, which the headings keep clear of.
 
-import ../reader/placeholders { filled_in, has_no_bracket, mentions, placeholder, replaced }
-import ./patterns { interleaved }
+import ../../reader/placeholders { filled_in, has_no_bracket, mentions, placeholder, replaced }
+import ../patterns { interleaved }
 
 // Whether a value is shown as it is, or as the placeholder of a column that has it.
 pub spec fn stands_for(shown: [u8], value: [u8], headings: [[u8]], cells: [[u8]]) -> Bool {
