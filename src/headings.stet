@@ -1,13 +1,61 @@
-// Chooses the headings of a table's columns.
+// Chooses a heading for each column of an outline's examples.
 //
 // Gherkin replaces <heading> wherever it appears, even in a value that it has just filled in, and
 // has no escape for it. So literal text is left as it is, and the headings keep out of its way.
 
+part proofs/headings
+
 import ../reader/placeholders { has_no_bracket, mentions }
+import ./cases { Case, Step }
+import ./outlines { Argument, Column, Outline }
+import ./patterns
+import ./promises { step_as_read }
+
+// The headings are chosen against whole sentences, since a value and the text beside it can spell
+// a placeholder between them. Some tools also fill placeholders in tags and in the background.
+internal fn for_columns(outline: Outline, background: [Step]) -> Map<Column, Text> {
+  proved require outline.follows(background)
+  claim are_headings_for(result, outline)
+
+  columns = outline.columns()
+  texts = outline.expand(background).flat_map(texts_of)
+  chosen = choose(columns.map(column_name), texts)
+  prove every heading in chosen {
+    every case in outline.originals { is_clear_of(case, heading) }
+  } by {
+    prove every step in case.steps { not step_as_read(step).mentions(heading) } by {
+      own = texts_of(case)
+      prove every text in own { not mentions(text, heading) }
+      step_is_clear(step, own, heading)
+    }
+  }
+
+  Map.of_pairs(List.filled_by(columns.size, at => (columns[at], chosen[at])))
+}
+
+fn column_name(column: Column) -> Text {
+  claim has_no_bracket(result)
+
+  proof patterns.name_has_no_bracket(column.slot)
+  if column.slot.is_empty() { "value" } else { column.slot }
+}
+
+fn texts_of(case: Case) -> List<Text> {
+  claim result.has(case.name) and every tag in case.tags { result.has(tag) }
+  claim every step in case.steps { has_texts_of(result, step) }
+
+  var texts = [case.name] + case.tags
+  for step in case.steps {
+    texts.push(step.sentence())
+    if step.attachment is some(attachment) { texts.append(attachment.texts()) }
+  }
+
+  texts
+}
 
 // Returns a different heading for each name, none of which appears between < and > in the texts.
 // A heading is the name itself if that's free, and is otherwise numbered, as in "amount 2".
-internal fn choose(names: [Text], texts: [Text]) -> List<Text> {
+fn choose(names: [Text], texts: [Text]) -> List<Text> {
   proved require every name in names { has_no_bracket(name) }
   claim result.size == names.size
   claim every i, heading in result { not result[..i].has(heading) }
@@ -70,26 +118,6 @@ fn free_heading(name: Str, taken: Set<Text>, edit number: Int) -> Text {
   never
 }
 
-spec fn numbered(name: [u8], number: Int) -> List<u8> {
-  claim result[name.size + 1..] == signed_decimal(number)
-
-  name + " " + signed_decimal(number)
-}
-
-spec fn is_taken_up_to(name: [u8], last: Int, taken: Set<Text>) -> Bool {
-  last >= 1 and every number in 2..last + 1 {
-    any word in taken { word == numbered(name, number) }
-  }
-}
-
-// Each number that has been passed over is a different heading that's taken.
-proof fn numbers_run_out(name: [u8], last: Int, taken: Set<Text>) {
-  require is_taken_up_to(name, last, taken)
-  claim last <= taken.size + 1
-
-  pigeonhole<Int, List<u8>>(range_list(2, last + 1), number => numbered(name, number), taken.keys())
-}
-
 // Adds all that could be mistaken for a placeholder in the text, without its brackets.
 fn add_bracketed_words(edit words: Set<Text>, text: Str) {
   claim every word in old words { words.has(word) }
@@ -112,35 +140,36 @@ fn add_bracketed_words(edit words: Set<Text>, text: Str) {
   }
 }
 
-spec fn all_bracketed_in(texts: [Text], words: Set<Text>) -> Bool {
-  every text in texts {
-    every word: Text {
-      if has_bracketed(text, word) { words.has(word) }
+pub spec fn is_headed(argument: Argument, heading_of: Map<Column, Text>) -> Bool {
+  if argument is :varying(column) { heading_of.has(column) } else { true }
+}
+
+// Whether each of the outline's columns has a heading of its own, which no literal text mentions.
+pub spec fn are_headings_for(heading_of: Map<Column, Text>, outline: Outline) -> Bool {
+  is_headed(outline.name_end, heading_of)
+    and (every step in outline.steps {
+      every argument in step.all_arguments() { is_headed(argument, heading_of) }
+    })
+    and every column, heading in heading_of {
+      column.cells.size == outline.row_tags.size
+        and has_no_bracket(heading)
+        and (every other, its_heading in heading_of { other == column or its_heading != heading })
+        and every case in outline.originals { is_clear_of(case, heading) }
     }
-  }
 }
 
-proof fn mention_is_bracketed(text: [u8], word: [u8]) {
-  require has_no_bracket(word), not has_bracketed(text, word)
-  claim not mentions(text, word)
+spec fn is_clear_of(case: Case, heading: [u8]) -> Bool {
+  opaque
+
+  not mentions(case.name, heading)
+    and (every tag in case.tags { not mentions(tag, heading) })
+    and every step in case.steps { not step_as_read(step).mentions(heading) }
 }
 
-// Whether the text has <word> in it. A word with an angle bracket of its own doesn't count, since
-// no slot's name has one.
-spec fn has_bracketed(text: [u8], word: [u8]) -> Bool {
-  any close in 0..text.size { is_bracketed_at(text, word, close) }
+pub spec fn headings_in(heading_of: Map<Column, Text>) -> List<List<u8>> {
+  heading_of.entry_list().map(entry => entry.value.bytes)
 }
 
-spec fn is_bracketed_at(text: [u8], word: [u8], close: Int) -> Bool {
-  start = close - word.size
-  1 <= start
-    and close < text.size
-    and text[start - 1] == '<'
-    and text[close] == '>'
-    and text[start..close] == word
-    and has_no_brackets(text, start, close)
-}
-
-spec fn has_no_brackets(text: [u8], start: Int, end: Int) -> Bool {
-  every at in start..end { text.get(at) is not some('<' | '>') }
+pub spec fn cells_in(heading_of: Map<Column, Text>, row: Int) -> List<List<u8>> {
+  heading_of.entry_list().map(entry => (entry.key.cells.get(row) else "").bytes)
 }

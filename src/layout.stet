@@ -22,7 +22,7 @@ import ./escapes
 import ./features { Feature }
 import ./proofs/filling
 import ./grouping
-import ./headings
+import ./headings { are_headings_for, cells_in, headings_in, is_headed }
 import ./lines {
   add_any_line, add_blank_line, add_line, is_indent, step_line, tags_line, title_line,
 }
@@ -132,7 +132,7 @@ fn add_outline(edit out: Text, outline: Outline, background: [Step]) {
       and is_outline_of(reader_after(out).open, outline, background)
   }
 
-  heading_of = column_headings(outline, background)
+  heading_of = headings.for_columns(outline, background)
   name = shown_name(outline, heading_of)
   steps = List.filled_by(outline.steps.size, at => shown_step(outline, at, heading_of))
 
@@ -183,48 +183,6 @@ fn add_examples(edit out: Text, outline: Outline, heading_of: Map<Column, Text>)
 
     add_line(edit out, "      ", texts[row + 1])
   }
-}
-
-// The headings are chosen against whole sentences, since a value and the text beside it can spell
-// a placeholder between them. Some tools also fill placeholders in tags and in the background.
-fn column_headings(outline: Outline, background: [Step]) -> Map<Column, Text> {
-  proved require outline.follows(background)
-  claim are_headings_for(result, outline)
-
-  columns = outline.columns()
-  texts = outline.expand(background).flat_map(texts_of)
-  chosen = headings.choose(columns.map(column_name), texts)
-  prove every heading in chosen {
-    every case in outline.originals { is_clear_of(case, heading) }
-  } by {
-    prove every step in case.steps { not step_as_read(step).mentions(heading) } by {
-      own = texts_of(case)
-      prove every text in own { not mentions(text, heading) }
-      step_is_clear(step, own, heading)
-    }
-  }
-
-  Map.of_pairs(List.filled_by(columns.size, at => (columns[at], chosen[at])))
-}
-
-fn column_name(column: Column) -> Text {
-  claim has_no_bracket(result)
-
-  proof patterns.name_has_no_bracket(column.slot)
-  if column.slot.is_empty() { "value" } else { column.slot }
-}
-
-fn texts_of(case: Case) -> List<Text> {
-  claim result.has(case.name) and every tag in case.tags { result.has(tag) }
-  claim every step in case.steps { has_texts_of(result, step) }
-
-  var texts = [case.name] + case.tags
-  for step in case.steps {
-    texts.push(step.sentence())
-    if step.attachment is some(attachment) { texts.append(attachment.texts()) }
-  }
-
-  texts
 }
 
 fn shown_name(outline: Outline, heading_of: Map<Column, Text>) -> Text {

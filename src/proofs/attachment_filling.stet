@@ -2,18 +2,6 @@
 
 part of layout
 
-spec fn has_texts_of(texts: [Text], step: Step) -> Bool {
-  opaque
-
-  (any text in texts { text == step.wording() })
-    and if step.attachment is some(attachment) { attachment.is_among(texts) } else { true }
-}
-
-proof fn step_is_clear(step: Step, texts: [Text], heading: [u8]) {
-  require has_texts_of(texts, step), every text in texts { not mentions(text, heading) }
-  claim not step_as_read(step).mentions(heading)
-}
-
 // Whether the step carries what the template does, with a placeholder for each value that varies.
 spec fn shows_attachment(shown: Step, template: Template, heading_of: Map<Column, Text>) -> Bool {
   match (shown.attachment, template.attachment) {

@@ -2,46 +2,12 @@
 
 part of layout
 
-spec fn is_headed(argument: Argument, heading_of: Map<Column, Text>) -> Bool {
-  if argument is :varying(column) { heading_of.has(column) } else { true }
-}
-
-// Whether each of the outline's columns has a heading of its own, which no literal text mentions.
-spec fn are_headings_for(heading_of: Map<Column, Text>, outline: Outline) -> Bool {
-  is_headed(outline.name_end, heading_of)
-    and (every step in outline.steps {
-      every argument in step.all_arguments() { is_headed(argument, heading_of) }
-    })
-    and every column, heading in heading_of {
-      column.cells.size == outline.row_tags.size
-        and has_no_bracket(heading)
-        and (every other, its_heading in heading_of { other == column or its_heading != heading })
-        and every case in outline.originals { is_clear_of(case, heading) }
-    }
-}
-
-spec fn is_clear_of(case: Case, heading: [u8]) -> Bool {
-  opaque
-
-  not mentions(case.name, heading)
-    and (every tag in case.tags { not mentions(tag, heading) })
-    and every step in case.steps { not step_as_read(step).mentions(heading) }
-}
-
 spec fn shows(text: [u8], argument: Argument, heading_of: Map<Column, Text>) -> Bool {
   match argument {
     :fixed(value) => text == value
     :varying(column) =>
       heading_of.get(column) is some(heading) and text == placeholders.placeholder(heading)
   }
-}
-
-spec fn headings_in(heading_of: Map<Column, Text>) -> List<List<u8>> {
-  heading_of.entry_list().map(entry => entry.value.bytes)
-}
-
-spec fn cells_in(heading_of: Map<Column, Text>, row: Int) -> List<List<u8>> {
-  heading_of.entry_list().map(entry => (entry.key.cells.get(row) else "").bytes)
 }
 
 spec fn filled_from(text: [u8], heading_of: Map<Column, Text>, row: Int) -> List<u8> {
