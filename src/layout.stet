@@ -2,8 +2,6 @@
 
 part proofs/description
 part proofs/attachments
-part proofs/outline_text
-part proofs/attachment_filling
 part proofs/examples
 part proofs/file
 
@@ -13,21 +11,19 @@ import ../reader/descriptions { read_description_line }
 import ../reader/files { Example, File, Reader, Scenario, read_file, reader_after, scan_after }
 import ../reader/lines as reader { Fence, TableLine, read_body }
 import ../reader/phrases
-import ../reader/placeholders { filled_in, has_no_bracket, mentions }
 import ../reader/rows { Row, read_row }
 import ../reader/steps as read_steps { ReadBlock, ReadStep }
 import ./attachments { Attachment, Block, Table }
 import ./cases { Case, Step }
 import ./escapes
 import ./features { Feature }
-import ./proofs/filling
 import ./grouping
-import ./headings { are_headings_for, cells_in, headings_in, is_headed }
+import ./headings { are_headings_for, cells_in, headings_in }
 import ./lines {
   add_any_line, add_blank_line, add_line, is_indent, step_line, tags_line, title_line,
 }
-import ./outlines { Argument, AttachmentTemplate, Column, Outline, Template }
-import ./patterns { interleaved }
+import ./outlines { Column, Outline }
+import ./placeholders { filled_from, fills_back_as, shown_name, shown_step }
 import ./promises { as_read, attachment_as_read, cases_as_read, step_as_read, steps_as_read }
 import ./tables
 
@@ -182,72 +178,6 @@ fn add_examples(edit out: Text, outline: Outline, heading_of: Map<Column, Text>)
     }
 
     add_line(edit out, "      ", texts[row + 1])
-  }
-}
-
-fn shown_name(outline: Outline, heading_of: Map<Column, Text>) -> Text {
-  proved require are_headings_for(heading_of, outline)
-  claim every row, case in outline.originals { filled_from(result, heading_of, row) == case.name }
-
-  end = written(outline.name_end, heading_of)
-  prove every row, case in outline.originals {
-    filled_from(outline.name_start.bytes + end, heading_of, row) == case.name
-  } by {
-    name_fills_back(outline, heading_of, row, end)
-  }
-
-  outline.name_start + end
-}
-
-fn shown_step(outline: Outline, at: Size, heading_of: Map<Column, Text>) -> Step {
-  proved require are_headings_for(heading_of, outline), at < outline.steps.size
-  claim every row in 0..outline.originals.size {
-    fills_back_as(result, outline.step_of(row, at), heading_of, row)
-  }
-
-  Template { phase, pattern, arguments, attachment } = outline.steps[at]
-  step = Step {
-    phase,
-    pattern,
-    values: all_written(arguments, heading_of),
-    attachment: if attachment is some(its) {
-      Box.of(shown_attachment(its.value, heading_of))
-    } else {
-      none
-    },
-  }
-
-  prove every row in 0..outline.originals.size {
-    fills_back_as(step, outline.step_of(row, at), heading_of, row)
-  } by {
-    step_fills_back(outline, heading_of, row, at, step)
-  }
-
-  step
-}
-
-fn shown_attachment(template: AttachmentTemplate, heading_of: Map<Column, Text>) -> Attachment {
-  proved require every argument in template.arguments() { is_headed(argument, heading_of) }
-  claim is_shown_as(template, result, heading_of)
-
-  template.filled(arguments => all_written(arguments, heading_of))
-}
-
-fn all_written(arguments: [Argument], heading_of: Map<Column, Text>) -> List<Text> {
-  proved require every argument in arguments { is_headed(argument, heading_of) }
-  claim result.size == arguments.size
-  claim all_show(result, arguments, heading_of)
-
-  arguments.map(argument => written(argument, heading_of))
-}
-
-fn written(argument: Argument, heading_of: Map<Column, Text>) -> Text {
-  proved require is_headed(argument, heading_of)
-  claim shows(result, argument, heading_of)
-
-  match argument {
-    :fixed(value) => value
-    :varying(column) => "<{heading_of[column]}>"
   }
 }
 
