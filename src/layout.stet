@@ -1,30 +1,26 @@
 // Lays a feature out as the text of a Gherkin file.
 
 part proofs/description
-part proofs/attachments
 part proofs/examples
 part proofs/file
 
-import ../reader/attachments as gathering { OpenBlock, OpenTable, Scan }
-import ../reader/blocks { read_block_line }
+import ../reader/attachments as gathering { Scan }
 import ../reader/descriptions { read_description_line }
 import ../reader/files { Example, File, Reader, Scenario, read_file, reader_after, scan_after }
-import ../reader/lines as reader { Fence, TableLine, read_body }
+import ../reader/lines as reader { TableLine, read_body }
 import ../reader/phrases
 import ../reader/rows { Row, read_row }
-import ../reader/steps as read_steps { ReadBlock, ReadStep }
-import ./attachments { Attachment, Block, Table }
+import ../reader/steps as read_steps { ReadStep }
 import ./cases { Case, Step }
 import ./escapes
 import ./features { Feature }
 import ./grouping
 import ./headings { are_headings_for, cells_in, headings_in }
-import ./lines {
-  add_any_line, add_blank_line, add_line, is_indent, step_line, tags_line, title_line,
-}
+import ./lines { add_any_line, add_blank_line, add_line, add_tags, is_indent, title_line }
 import ./outlines { Column, Outline }
 import ./placeholders { filled_from, fills_back_as, shown_name, shown_step }
-import ./promises { as_read, attachment_as_read, cases_as_read, step_as_read, steps_as_read }
+import ./promises { as_read, cases_as_read, step_as_read, steps_as_read }
+import ./step_layout { add_steps }
 import ./tables
 
 pub fn feature_text(feature: Feature) -> Text {
@@ -179,111 +175,6 @@ fn add_examples(edit out: Text, outline: Outline, heading_of: Map<Column, Text>)
 
     add_line(edit out, "      ", texts[row + 1])
   }
-}
-
-fn add_tags(edit out: Text, indent: Str, tags: [Text]) {
-  spec before = reader_after(old out)
-
-  proved require is_indent(indent)
-  claim if before.place is not :start | :lost and before.next_tags.size == 0 {
-    reader_after(out) == Reader { ..before, next_tags: tags }
-  }
-
-  if not tags.is_empty() { add_line(edit out, indent, tags_line(tags)) }
-}
-
-fn add_steps(edit out: Text, steps: [Step]) {
-  spec before = reader_after(old out)
-
-  claim if before.takes_steps() { reader_after(out) == before.with_steps(steps_as_read(steps)) }
-
-  for at, step in steps {
-    invariant if before.takes_steps() {
-      reader_after(out) == before.with_steps(steps_as_read(steps[..at]))
-    }
-
-    keyword = if at > 0 and steps[at - 1].phase == step.phase { "And" } else { step.phase.keyword }
-    add_line(edit out, "    ", step_line(keyword, step.sentence()))
-    spec bare = ReadStep { ..step_as_read(step), attachment: none }
-    prove if before.takes_steps() {
-      reader_after(out) == before.with_steps(steps_as_read(steps[..at]) + [bare])
-    }
-
-    if step.attachment is some(attachment) { add_attachment(edit out, attachment.value) }
-    prove steps_as_read(steps[..at + 1]) == steps_as_read(steps[..at]) + [step_as_read(step)]
-  }
-}
-
-fn add_attachment(edit out: Text, attachment: Attachment) {
-  spec before = reader_after(old out)
-
-  claim if before.takes_attachment() {
-    reader_after(out) == before.with_attachment(attachment_as_read(attachment))
-  }
-
-  match attachment {
-    :block(block) => add_block(edit out, block)
-    :table(table) => add_table(edit out, table)
-  }
-}
-
-fn add_table(edit out: Text, table: Table) {
-  spec before = reader_after(old out)
-  spec read = promises.rows_as_read(table)
-
-  claim if before.takes_attachment() { reader_after(out) == before.with_attachment(:table(read)) }
-
-  columns = table.columns()
-  texts = tables.lines(columns)
-  spec widths = tables.widths_in(texts[0])
-  for at, line in texts {
-    // The first row opens the table, and each of the others has to line up with it.
-    invariant if before.takes_attachment() {
-      if at == 0 {
-        reader_after(out) == before
-      } else {
-        scan_after(out) == in_table(before, widths, read[..at])
-      }
-    }
-
-    proof if before.takes_attachment() {
-      table_grows(scan_after(out), before, table, at, line, columns, widths)
-    }
-
-    add_any_line(edit out, "      ", line)
-  }
-}
-
-fn add_block(edit out: Text, block: Block) {
-  spec before = reader_after(old out)
-  spec read = ReadBlock { media_type: block.media_type, text: block.wording() }
-
-  claim if before.takes_attachment() { reader_after(out) == before.with_attachment(:block(read)) }
-
-  proof if before.takes_attachment() { block_opens(scan_after(out), block.media_type) }
-  add_any_line(edit out, "      ", escapes.fence + block.media_type)
-  text = block.text()
-  texts = block_lines(text)
-  for at, line in texts {
-    invariant if before.takes_attachment() {
-      scan_after(out) == in_block(before, block.media_type, texts[..at])
-    }
-
-    written = escapes.block_line(line)
-    indent = if written.is_empty() { "" } else { "      " }
-    proof block_grows(before, block.media_type, texts[..at], indent, written, line)
-    add_any_line(edit out, indent, written)
-  }
-
-  proof block_closes(before, block.media_type, texts)
-  add_any_line(edit out, "      ", escapes.fence)
-}
-
-// Each line feed starts a new line, and an empty block has no lines.
-fn block_lines(text: Str) -> List<Str> {
-  claim result.join("\n") == text
-
-  if text.is_empty() { [] } else { text.split('\n').list() }
 }
 
 // Whether the file has the feature's title, description and background, and the cases of these

@@ -2,7 +2,7 @@
 
 part proofs/lines
 
-import ../reader/files { reader_after, scan_after }
+import ../reader/files { Reader, reader_after, scan_after }
 import ../reader/lines as reader { Line, read_body, read_tag }
 import ../reader/phrases { is_blank, read_phrase }
 import ../reader/steps { ReadStep }
@@ -45,6 +45,17 @@ pub fn add_blank_line(edit out: Text) {
   add_line(edit out, "", "")
 }
 
+internal fn add_tags(edit out: Text, indent: Str, tags: [Text]) {
+  spec before = reader_after(old out)
+
+  proved require is_indent(indent)
+  claim if before.place is not :start | :lost and before.next_tags.size == 0 {
+    reader_after(out) == Reader { ..before, next_tags: tags }
+  }
+
+  if not tags.is_empty() { add_line(edit out, indent, tags_line(tags)) }
+}
+
 pub fn title_line(section: Section, title: Str) -> Text {
   claim reads_as(result, section.line(title))
 
@@ -63,7 +74,7 @@ internal fn step_line(keyword: Str, sentence: Str) -> Text {
   "{keyword} {written}"
 }
 
-internal fn tags_line(tags: [Text]) -> Text {
+fn tags_line(tags: [Text]) -> Text {
   proved require tags.size > 0
   claim reads_as(result, :tags(tags))
 

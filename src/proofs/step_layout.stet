@@ -1,6 +1,6 @@
 // Why a block or a table is read back on the step that it's written under.
 
-part of layout
+part of step_layout
 
 // Where a reader is after these lines of a block.
 spec fn in_block(reader: Reader, media_type: [u8], lines: [[u8]]) -> Scan {
