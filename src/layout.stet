@@ -1,22 +1,18 @@
 // Lays a feature out as the text of a Gherkin file.
 
-part proofs/description
 part proofs/examples
 part proofs/file
 
-import ../reader/attachments as gathering { Scan }
-import ../reader/descriptions { read_description_line }
-import ../reader/files { Example, File, Reader, Scenario, read_file, reader_after, scan_after }
+import ../reader/files { Example, File, Reader, Scenario, read_file, reader_after }
 import ../reader/lines as reader { TableLine, read_body }
-import ../reader/phrases
 import ../reader/rows { Row, read_row }
 import ../reader/steps as read_steps { ReadStep }
 import ./cases { Case, Step }
-import ./escapes
+import ./description_layout { add_description }
 import ./features { Feature }
 import ./grouping
 import ./headings { are_headings_for, cells_in, headings_in }
-import ./lines { add_any_line, add_blank_line, add_line, add_tags, is_indent, title_line }
+import ./lines { add_blank_line, add_line, add_tags, title_line }
 import ./outlines { Column, Outline }
 import ./placeholders { filled_from, fills_back_as, shown_name, shown_step }
 import ./promises { as_read, cases_as_read, step_as_read, steps_as_read }
@@ -59,43 +55,6 @@ pub fn feature_text(feature: Feature) -> Text {
   }
 
   out
-}
-
-// Empty lines are only written between others.
-fn add_description(edit out: Text, description: Str) {
-  spec before = reader_after(old out)
-  spec read = promises.description_as_read(description)
-
-  claim if before.takes_description() { reader_after(out) == before.with_description(read) }
-  claim if read.size == 0 { out == old out }
-
-  // Str's `lines` knows both line ends too, but it would drop a byte order mark.
-  unified = description.replace("\r\n", "\n")
-  texts = unified.split('\n').list()
-  spec parts = unified.bytes.parts('\n')
-  proof replacing_keeps_lines(description)
-  first = texts.find_where(line => has_content(line)) else return
-  last = texts.find_last_where(line => has_content(line)) else return
-  for at, line in texts {
-    invariant if before.takes_description() {
-      reader_after(out)
-        == before.with_description(parts[..at].filter(text => not promises.is_empty_line(text)))
-    }
-
-    if has_content(line) {
-      written = escapes.description_line(line)
-      proof if before.takes_description() { description_grows(out, written, line) }
-      add_any_line(edit out, "  ", written)
-    } else if first < at < last {
-      add_blank_line(edit out)
-    }
-  }
-}
-
-fn has_content(line: Str) -> Bool {
-  claim result == not promises.is_empty_line(line)
-
-  line.bytes.any(byte => byte is not ' ' | '\t')
 }
 
 fn add_plain_scenarios(edit out: Text, cases: [Case]) {

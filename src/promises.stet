@@ -47,7 +47,11 @@ pub spec fn keyword_of(phase: Phase) -> List<u8> {
 
 // The lines of a description that aren't empty, in order. Each ends at LF or CR LF.
 pub spec fn description_as_read(description: [u8]) -> List<List<u8>> {
-  description.line_list().filter(line => not is_empty_line(line))
+  non_empty_lines(description.line_list())
+}
+
+pub spec fn non_empty_lines(lines: [[u8]]) -> List<List<u8>> {
+  lines.filter(line => not is_empty_line(line))
 }
 
 pub spec fn is_empty_line(line: [u8]) -> Bool {
