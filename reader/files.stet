@@ -202,6 +202,12 @@ pub spec fn Reader.file(self) -> File {
   }
 }
 
+// Whether a reader has read just these scenarios more, and could stop there.
+pub spec fn has_added(before: Reader, after: Reader, scenarios: [Scenario]) -> Bool {
+  after.can_end()
+    and after.file() == File { ..before.file(), scenarios: before.file().scenarios + scenarios }
+}
+
 pub proof fn reader_begins() { claim reader_after("") == Reader {} }
 
 pub proof fn scan_goes_on(text: [u8], line: [u8]) {

@@ -1,23 +1,18 @@
-// Lays a feature out as the text of a Gherkin file.
+// Lays a feature out as the text of a Gherkin file, one section after another.
 
-part proofs/examples
-part proofs/file
+part proofs/layout
 
-import ../reader/files { Example, File, Reader, Scenario, read_file, reader_after }
-import ../reader/lines as reader { TableLine, read_body }
-import ../reader/rows { Row, read_row }
+import ../reader/files { File, Scenario, has_added, read_file, reader_after }
 import ../reader/steps as read_steps { ReadStep }
-import ./cases { Case, Step }
+import ./cases { Case }
 import ./description_layout { add_description }
 import ./features { Feature }
 import ./grouping
-import ./headings { are_headings_for, cells_in, headings_in }
 import ./lines { add_blank_line, add_line, add_tags, title_line }
-import ./outlines { Column, Outline }
-import ./placeholders { filled_from, fills_back_as, shown_name, shown_step }
-import ./promises { as_read, cases_as_read, step_as_read, steps_as_read }
+import ./outline_layout { add_outline, is_outline_of }
+import ./outlines { Outline }
+import ./promises { as_read, cases_as_read, steps_as_read }
 import ./step_layout { add_steps }
-import ./tables
 
 pub fn feature_text(feature: Feature) -> Text {
   claim read_file(result) is some(file) and is_file_of(file, feature, feature.outlines)
@@ -76,66 +71,6 @@ fn add_plain_scenario(edit out: Text, case: Case) {
   add_steps(edit out, case.steps)
 }
 
-fn add_outline(edit out: Text, outline: Outline, background: [Step]) {
-  proved require outline.follows(background), outline.has_varying_values()
-  claim if reader_after(old out).can_end() {
-    has_added(reader_after(old out), reader_after(out), [reader_after(out).open])
-      and is_outline_of(reader_after(out).open, outline, background)
-  }
-
-  heading_of = headings.for_columns(outline, background)
-  name = shown_name(outline, heading_of)
-  steps = List.filled_by(outline.steps.size, at => shown_step(outline, at, heading_of))
-
-  spec could_end = reader_after(out).can_end()
-  add_blank_line(edit out)
-  add_tags(edit out, "  ", outline.tags)
-  add_line(edit out, "  ", title_line(:outline, name))
-  add_steps(edit out, steps)
-  add_examples(edit out, outline, heading_of)
-  proof if could_end {
-    outline_reads_back(reader_after(out).open, outline, background, heading_of, steps)
-  }
-}
-
-fn add_examples(edit out: Text, outline: Outline, heading_of: Map<Column, Text>) {
-  spec before = reader_after(old out)
-  spec is_ready =
-    before.place is :outline and before.next_tags.size == 0 and before.open.examples.size == 0
-
-  proved require are_headings_for(heading_of, outline), outline.has_varying_values()
-  claim if is_ready {
-    has_read_rows(before, reader_after(out), outline.row_tags.size, outline, heading_of)
-  }
-
-  columns = heading_of.map((column, heading) => [heading] + column.cells)
-  texts = tables.lines(columns)
-  spec widths = tables.widths_in(texts[0])
-  proof table_has_rows(texts, columns, outline, heading_of)
-  for row, tags in outline.row_tags {
-    invariant if is_ready {
-      if row == 0 {
-        reader_after(out) == before
-      } else {
-        has_read_rows(before, reader_after(out), row, outline, heading_of)
-          and reader_after(out).table_tags == outline.row_tags[row - 1]
-          and reader_after(out).place == :in_rows(table_line(headings_in(heading_of), widths))
-          and reader_after(out).open.examples[0].headings.row.widths == widths
-      }
-    }
-
-    // Only a whole table can have tags, so a row whose tags differ starts another.
-    if row == 0 or tags != outline.row_tags[row - 1] {
-      add_blank_line(edit out)
-      add_tags(edit out, "    ", tags)
-      add_line(edit out, "    ", "Examples:")
-      add_line(edit out, "      ", texts[0])
-    }
-
-    add_line(edit out, "      ", texts[row + 1])
-  }
-}
-
 // Whether the file has the feature's title, description and background, and the cases of these
 // outlines in order.
 pub spec fn is_file_of(file: File, feature: Feature, done: [Outline]) -> Bool {
@@ -156,9 +91,3 @@ pub spec fn is_kept_together(cases: [Case], file: File) -> Bool {
 spec fn plain_scenario(case: Case) -> Scenario { Scenario { written: as_read(case), examples: [] } }
 
 spec fn plain_scenarios(cases: [Case]) -> List<Scenario> { cases.map(case => plain_scenario(case)) }
-
-// Whether a reader has read just these scenarios more, and could stop there.
-spec fn has_added(before: Reader, after: Reader, scenarios: [Scenario]) -> Bool {
-  after.can_end()
-    and after.file() == File { ..before.file(), scenarios: before.file().scenarios + scenarios }
-}

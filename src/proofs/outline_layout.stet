@@ -1,19 +1,12 @@
-// Why an outline and its tables are read back as the outline's cases.
+// Why an outline and its examples are read back as the outline's cases.
 
-part of layout
+part of outline_layout
 
-spec fn is_outline_of(scenario: Scenario, outline: Outline, background: [Step]) -> Bool {
-  opaque
-
-  scenario.cases(steps_as_read(background)) == cases_as_read(outline.originals)
-    and promises.has_sound_tables(scenario, steps_as_read(background))
-}
-
-spec fn table_line(cells: [[u8]], widths: [Int]) -> TableLine {
+spec fn examples_line(cells: [[u8]], widths: [Int]) -> TableLine {
   TableLine { indent: 6, row: Row { cells, widths } }
 }
 
-// Whether a reader has read the first `count` rows of the outline's tables, and nothing else.
+// Whether a reader has read the first `count` rows of the outline's examples, and nothing else.
 spec fn has_read_rows(
   before: Reader,
   after: Reader,
@@ -33,12 +26,12 @@ spec fn are_rows_of(examples: [Example], outline: Outline, heading_of: Map<Colum
   examples.size <= outline.row_tags.size and every row, example in examples {
     widths = examples[0].headings.row.widths
     example.tags == outline.row_tags[row]
-      and example.headings == table_line(headings_in(heading_of), widths)
-      and example.values == table_line(cells_in(heading_of, row), widths)
+      and example.headings == examples_line(headings_in(heading_of), widths)
+      and example.values == examples_line(cells_in(heading_of, row), widths)
   }
 }
 
-proof fn table_has_rows(
+proof fn examples_have_rows(
   texts: [Text],
   columns: [List<Text>],
   outline: Outline,
@@ -53,10 +46,10 @@ proof fn table_has_rows(
 
   claim every text in texts { lines.is_body(text) }
   claim read_body(texts[0], 6)
-    == :row(table_line(headings_in(heading_of), tables.widths_in(texts[0])))
+    == :row(examples_line(headings_in(heading_of), tables.widths_in(texts[0])))
   claim every row in 0..outline.row_tags.size {
     read_body(texts[row + 1], 6)
-      == :row(table_line(cells_in(heading_of, row), tables.widths_in(texts[0])))
+      == :row(examples_line(cells_in(heading_of, row), tables.widths_in(texts[0])))
   }
 }
 
