@@ -8,6 +8,7 @@ import ../reader/files { reader_after, scan_after }
 import ../reader/lines as reader
 import ../reader/phrases
 import ./escapes
+import ./indents
 import ./lines { add_any_line, add_blank_line, is_indent }
 import ./promises { description_as_read, non_empty_lines }
 
@@ -39,7 +40,7 @@ fn add_lines(edit out: Text, texts: [Str]) {
     if has_content(line) {
       written = escapes.description_line(line)
       proof if before.takes_description() { description_grows(out, written, line) }
-      add_any_line(edit out, "  ", written)
+      add_any_line(edit out, indents.description, written)
     } else {
       add_blank_line(edit out)
     }

@@ -8,6 +8,7 @@ import ./cases { Case }
 import ./description_layout { add_description }
 import ./features { Feature }
 import ./grouping
+import ./indents
 import ./lines { add_blank_line, add_line, add_tags, title_line }
 import ./outline_layout { add_outline, is_outline_of }
 import ./outlines { Outline }
@@ -23,7 +24,7 @@ pub fn feature_text(feature: Feature) -> Text {
   add_description(edit out, feature.description)
   if not feature.background.is_empty() {
     add_blank_line(edit out)
-    add_line(edit out, "  ", "Background:")
+    add_line(edit out, indents.section, "Background:")
     add_steps(edit out, feature.background)
   }
 
@@ -66,8 +67,8 @@ fn add_plain_scenario(edit out: Text, case: Case) {
   claim if before.can_end() { has_added(before, reader_after(out), [plain_scenario(case)]) }
 
   add_blank_line(edit out)
-  add_tags(edit out, "  ", case.tags)
-  add_line(edit out, "  ", title_line(:scenario, case.name))
+  add_tags(edit out, indents.section, case.tags)
+  add_line(edit out, indents.section, title_line(:scenario, case.name))
   add_steps(edit out, case.steps)
 }
 

@@ -8,6 +8,7 @@ import ../reader/rows { Row }
 import ../reader/steps as read_steps { ReadStep }
 import ./cases { Step }
 import ./headings { are_headings_for, cells_in, headings_in }
+import ./indents
 import ./lines { add_blank_line, add_line, add_tags, title_line }
 import ./outlines { Column, Outline }
 import ./placeholders { filled_from, fills_back_as, shown_name, shown_step }
@@ -28,8 +29,8 @@ internal fn add_outline(edit out: Text, outline: Outline, background: [Step]) {
 
   spec could_end = reader_after(out).can_end()
   add_blank_line(edit out)
-  add_tags(edit out, "  ", outline.tags)
-  add_line(edit out, "  ", title_line(:outline, name))
+  add_tags(edit out, indents.section, outline.tags)
+  add_line(edit out, indents.section, title_line(:outline, name))
   add_steps(edit out, steps)
   add_examples(edit out, outline, heading_of)
   proof if could_end {
@@ -66,12 +67,12 @@ fn add_examples(edit out: Text, outline: Outline, heading_of: Map<Column, Text>)
     // Gherkin has no tags for a single row, so a row whose tags differ starts another table.
     if row == 0 or tags != outline.row_tags[row - 1] {
       add_blank_line(edit out)
-      add_tags(edit out, "    ", tags)
-      add_line(edit out, "    ", "Examples:")
-      add_line(edit out, "      ", texts[0])
+      add_tags(edit out, indents.examples, tags)
+      add_line(edit out, indents.examples, "Examples:")
+      add_line(edit out, indents.examples_row, texts[0])
     }
 
-    add_line(edit out, "      ", texts[row + 1])
+    add_line(edit out, indents.examples_row, texts[row + 1])
   }
 }
 

@@ -10,6 +10,7 @@ import ../reader/steps { ReadBlock, ReadStep }
 import ./attachments { Attachment, Block, Table }
 import ./cases { Step }
 import ./escapes
+import ./indents
 import ./lines { add_any_line, add_line, step_line }
 import ./promises { attachment_as_read, step_as_read, steps_as_read }
 import ./tables
@@ -25,7 +26,7 @@ pub fn add_steps(edit out: Text, steps: [Step]) {
     }
 
     keyword = if at > 0 and steps[at - 1].phase == step.phase { "And" } else { step.phase.keyword }
-    add_line(edit out, "    ", step_line(keyword, step.sentence()))
+    add_line(edit out, indents.step, step_line(keyword, step.sentence()))
     spec bare = ReadStep { ..step_as_read(step), attachment: none }
     prove if before.takes_steps() {
       reader_after(out) == before.with_steps(steps_as_read(steps[..at]) + [bare])
@@ -72,7 +73,7 @@ fn add_table(edit out: Text, table: Table) {
       table_grows(scan_after(out), before, table, at, line, columns, widths)
     }
 
-    add_any_line(edit out, "      ", line)
+    add_any_line(edit out, indents.attachment, line)
   }
 }
 
@@ -83,7 +84,7 @@ fn add_block(edit out: Text, block: Block) {
   claim if before.takes_attachment() { reader_after(out) == before.with_attachment(:block(read)) }
 
   proof if before.takes_attachment() { block_opens(scan_after(out), block.media_type) }
-  add_any_line(edit out, "      ", escapes.fence + block.media_type)
+  add_any_line(edit out, indents.attachment, escapes.fence + block.media_type)
   text = block.text()
   texts = block_lines(text)
   for at, line in texts {
@@ -92,13 +93,13 @@ fn add_block(edit out: Text, block: Block) {
     }
 
     written = escapes.block_line(line)
-    indent = if written.is_empty() { "" } else { "      " }
+    indent = if written.is_empty() { "" } else { indents.attachment }
     proof block_grows(before, block.media_type, texts[..at], indent, written, line)
     add_any_line(edit out, indent, written)
   }
 
   proof block_closes(before, block.media_type, texts)
-  add_any_line(edit out, "      ", escapes.fence)
+  add_any_line(edit out, indents.attachment, escapes.fence)
 }
 
 // Each line feed starts a new line, and an empty block has no lines.

@@ -9,14 +9,15 @@ proof fn description_grows(text: [u8], written: [u8], line: [u8]) {
   require any byte in line { byte != ' ' }
   require not written.has('\n')
 
-  claim scan_after(text).after("  " + written) == Scan { reader: before.with_description([line]) }
+  claim scan_after(text).after(indents.description.bytes + written)
+    == Scan { reader: before.with_description([line]) }
 
   is_no_other_line(written, line)
 }
 
 proof fn is_no_other_line(written: [u8], line: [u8]) {
   require read_description_line(written) == some(line), any byte in line { byte != ' ' }
-  claim not reader.read_line("  " + written).may_follow_title()
+  claim not reader.read_line(indents.description.bytes + written).may_follow_title()
 
   indent = written.find_where(byte => byte != ' ') else written.size
   spaces_are_blank(written[..indent])

@@ -3,7 +3,7 @@
 part of outline_layout
 
 spec fn examples_line(cells: [[u8]], widths: [Int]) -> TableLine {
-  TableLine { indent: 6, row: Row { cells, widths } }
+  TableLine { indent: indents.examples_row.size, row: Row { cells, widths } }
 }
 
 // Whether a reader has read the first `count` rows of the outline's examples, and nothing else.
@@ -45,10 +45,10 @@ proof fn examples_have_rows(
   }
 
   claim every text in texts { lines.is_body(text) }
-  claim read_body(texts[0], 6)
+  claim read_body(texts[0], indents.examples_row.size)
     == :row(examples_line(headings_in(heading_of), tables.widths_in(texts[0])))
   claim every row in 0..outline.row_tags.size {
-    read_body(texts[row + 1], 6)
+    read_body(texts[row + 1], indents.examples_row.size)
       == :row(examples_line(cells_in(heading_of, row), tables.widths_in(texts[0])))
   }
 }

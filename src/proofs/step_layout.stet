@@ -4,17 +4,18 @@ part of step_layout
 
 // Where a reader is after these lines of a block.
 spec fn in_block(reader: Reader, media_type: [u8], lines: [[u8]]) -> Scan {
-  Scan { reader, open: :block(OpenBlock { fence: Fence { indent: 6, media_type }, lines }) }
+  fence = Fence { indent: indents.attachment.size, media_type }
+  Scan { reader, open: :block(OpenBlock { fence, lines }) }
 }
 
 // Where a reader is after these rows of a table.
 spec fn in_table(reader: Reader, widths: [Int], rows: [[[u8]]]) -> Scan {
-  Scan { reader, open: :table(OpenTable { indent: 6, widths, rows }) }
+  Scan { reader, open: :table(OpenTable { indent: indents.attachment.size, widths, rows }) }
 }
 
 proof fn block_opens(scan: Scan, media_type: [u8]) {
   require scan.settled().takes_attachment(), attachments.is_media_type(media_type)
-  claim scan.after("      ".bytes + (`"""` + media_type))
+  claim scan.after(indents.attachment.bytes + (`"""` + media_type))
     == in_block(scan.settled(), media_type, [])
 }
 
@@ -27,13 +28,13 @@ proof fn block_grows(
   line: [u8],
 ) {
   require read_block_line(written) == some(line)
-  require indent == "      " or (indent.size == 0 and written.size == 0)
+  require indent == indents.attachment or (indent.size == 0 and written.size == 0)
   claim in_block(reader, media_type, done).after(indent + written)
     == in_block(reader, media_type, done + [line])
 }
 
 proof fn block_closes(reader: Reader, media_type: [u8], done: [[u8]]) {
-  claim in_block(reader, media_type, done).after("      ".bytes + `"""`).settled()
+  claim in_block(reader, media_type, done).after(indents.attachment.bytes + `"""`).settled()
     == reader.with_attachment(:block(ReadBlock { media_type, text: done.join("\n") }))
 }
 
@@ -56,5 +57,5 @@ proof fn table_grows(
     scan == in_table(reader, widths, rows[..at])
   }
 
-  claim scan.after("      " + line) == in_table(reader, widths, rows[..at + 1])
+  claim scan.after(indents.attachment.bytes + line) == in_table(reader, widths, rows[..at + 1])
 }
