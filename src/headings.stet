@@ -6,8 +6,9 @@
 part proofs/headings
 
 import ../reader/placeholders { has_no_bracket, mentions }
+import ./arguments { Argument, Column }
 import ./cases { Case, Step }
-import ./outlines { Argument, Column, Outline }
+import ./outlines { Outline }
 import ./patterns
 import ./promises { step_as_read }
 

@@ -6,11 +6,12 @@ import ../reader/files { Example, Reader, Scenario, has_added, reader_after }
 import ../reader/lines as reader { TableLine, read_body }
 import ../reader/rows { Row }
 import ../reader/steps as read_steps { ReadStep }
+import ./arguments { Column }
 import ./cases { Step }
 import ./headings { are_headings_for, cells_in, headings_in }
 import ./indents
 import ./lines { add_blank_line, add_line, add_tags, title_line }
-import ./outlines { Column, Outline }
+import ./outlines { Outline }
 import ./placeholders { filled_from, fills_back_as, shown_name, shown_step }
 import ./promises { as_read, cases_as_read, step_as_read, steps_as_read }
 import ./step_layout { add_steps }

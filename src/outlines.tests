@@ -5,7 +5,8 @@ fn payment(name: Str, payer: Str, amount: Str) -> Case {
 test "only the values that vary get a column" {
   cases = [payment("a", "Ann", "5"), payment("b", "Ann", "5"), payment("c", "Ann", "7")]
   outline = Outline.of(cases, [])
-  amounts = Column { slot: "amount", cells: ["5", "5", "7"] }
-  expect outline.steps[0].arguments == [:fixed("Ann"), :varying(amounts)]
+  [who, amount] = outline.steps[0].arguments else panic("the pattern has two slots")
+  expect who == :fixed("Ann")
+  expect amount is :varying(column) and column.slot == "amount" and column.cells == ["5", "5", "7"]
   expect outline.expand([]) == cases
 }

@@ -4,12 +4,14 @@
 part proofs/placeholders
 
 import ../reader/placeholders as reader { filled_in }
+import ./arguments { Argument, Column }
 import ./attachments { Attachment }
 import ./cases { Step }
 import ./headings { are_headings_for, cells_in, headings_in, is_headed }
-import ./outlines { Argument, AttachmentTemplate, Column, Outline, Template }
+import ./outlines { Outline }
 import ./promises { attachment_as_read, step_as_read }
 import ./proofs/filling
+import ./templates { AttachmentTemplate, Template }
 
 internal fn shown_name(outline: Outline, heading_of: Map<Column, Text>) -> Text {
   proved require are_headings_for(heading_of, outline)

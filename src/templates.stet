@@ -1,0 +1,182 @@
+// An outline's steps, each of which stands for one step of every case.
+
+import ./arguments { Argument, all_give, arguments_for, values_at }
+import ./attachments { Attachment, Block, MediaType, Table }
+import ./cases { Case, Phase, Step }
+import ./grouping { have_same_form, have_same_structure }
+import ./patterns { Pattern }
+
+// A step whose values may depend on the row.
+pub data Template {
+  phase: Phase,
+  pattern: Pattern,
+  arguments: List<Argument>,
+  attachment: Box<AttachmentTemplate>?,
+} where arguments.size == pattern.slots.size
+
+pub type AttachmentTemplate = block(BlockTemplate) | table(TableTemplate)
+
+pub data BlockTemplate { media_type: MediaType, pattern: Pattern, arguments: List<Argument> }
+  where arguments.size == pattern.slots.size
+
+pub data TableTemplate { headings: List<Text>, rows: List<List<Argument>>, is_whole: Bool }
+  where headings.size > 0 and every row in rows { row.size == headings.size }
+
+// Folds the step that each of these cases has at this position.
+internal fn Template.of(cases: [Case], at: Size) -> Template {
+  proved require cases.size > 0, at < cases[0].steps.size
+  proved require every case in cases { have_same_structure(case, cases[0]) }
+  claim every row, case in cases { result.gives(row, case.steps[at]) }
+  claim every argument in result.all_arguments() { argument.has_rows(cases.size) }
+
+  Step { phase, pattern, .. } = cases[0].steps[at]
+  arguments = arguments_for(pattern.slots, cases.map(case => case.steps[at].values[..]))
+  attachment: Box<AttachmentTemplate>? = if cases[0].steps[at].attachment is some(first) {
+    Box.of(AttachmentTemplate.of(first.value, cases, at))
+  } else {
+    none
+  }
+
+  Template { phase, pattern, arguments, attachment }
+}
+
+// `first` is what the first case's step carries.
+fn AttachmentTemplate.of(first: Attachment, cases: [Case], at: Size) -> AttachmentTemplate {
+  proved require all_carry(cases, at, first)
+  claim every row, case in cases {
+    case.steps[at].attachment is some(its) and result.gives(row, its.value)
+  }
+
+  claim every argument in result.arguments() { argument.has_rows(cases.size) }
+
+  match first {
+    :block(block) => {
+      values = cases.map(case => block_values(case.steps[at]))
+      arguments = arguments_for(block.pattern.slots, values)
+      :block(BlockTemplate { media_type: block.media_type, pattern: block.pattern, arguments })
+    }
+    :table(table) => {
+      // A whole table is the same in all of these cases, so none of its arguments varies.
+      slots = table.slots()
+      rows = List.filled_by(table.rows.size, row => {
+        arguments_for(slots, cases.map(case => table_row(case.steps[at], row)))
+      })
+
+      // allow(slow-guard): It looks once at each of the rows that were just built.
+      :table(TableTemplate { headings: table.headings, rows, is_whole: table.is_whole })
+    }
+  }
+}
+
+// This and `table_row` are called in closures, where a user's project can't prove a `proved
+// require`. So they have plain ones, which the package's `must not panic` proves.
+fn block_values(step: Step) -> [Text] {
+  require step.attachment is some(:block(_))
+
+  some(:block(block)) = step.attachment else never
+  block.values
+}
+
+fn table_row(step: Step, row: Size) -> [Text] {
+  require step.attachment is some(:table(its)) and row < its.rows.size
+
+  some(:table(table)) = step.attachment else never
+  table.rows[row]
+}
+
+// Returns the arguments of what the step carries, in reading order.
+pub fn Template.attached_arguments(self) -> List<Argument> {
+  claim @arguments + result == @all_arguments()
+
+  match @attachment {
+    none => []
+    some(:block(block)) => block.arguments
+    some(:table(table)) => table.rows.flat_map(row => row)
+  }
+}
+
+// Returns the step that the template stands for in this row.
+internal fn Template.at(self, row: Size) -> Step {
+  proved require every argument in @all_arguments() { argument.has_row(row) }
+  claim every step: Step {
+    if @gives(row, step) { result == step }
+  }
+
+  Step {
+    phase: @phase,
+    pattern: @pattern,
+    values: values_at(@arguments, row),
+    attachment: if @attachment is some(its) { Box.of(its.at(row)) } else { none },
+  }
+}
+
+fn AttachmentTemplate.at(self, row: Size) -> Attachment {
+  proved require every argument in @arguments() { argument.has_row(row) }
+  claim every attachment: Attachment {
+    if @gives(row, attachment) { result == attachment }
+  }
+
+  @filled(arguments => values_at(arguments, row))
+}
+
+// Returns the block or the table that has these texts for its arguments, or for each row's.
+pub fn AttachmentTemplate.filled(self, texts_for: pure fn([Argument]) -> List<Text>) -> Attachment {
+  match self {
+    :block(block) => :block(Block {
+      media_type: block.media_type,
+      pattern: block.pattern,
+      values: texts_for(block.arguments),
+    })
+    :table(table) => :table(Table {
+      headings: table.headings,
+      rows: table.rows.map(row => texts_for(row)),
+      is_whole: table.is_whole,
+    })
+  }
+}
+
+// Whether the template stands for this step in that row.
+pub spec fn Template.gives(self, row: Int, step: Step) -> Bool {
+  @phase == step.phase
+    and @pattern == step.pattern
+    and all_give(@arguments, row, step.values)
+    and match (@attachment, step.attachment) {
+      (none, none) => true
+      (some(template), some(attachment)) => template.gives(row, attachment.value)
+      else => false
+    }
+}
+
+pub spec fn AttachmentTemplate.gives(self, row: Int, attachment: Attachment) -> Bool {
+  match (self, attachment) {
+    (:block(template), :block(block)) => template.media_type == block.media_type
+      and template.pattern == block.pattern
+      and all_give(template.arguments, row, block.values)
+    (:table(template), :table(table)) => template.headings == table.headings
+      and template.is_whole == table.is_whole
+      and template.rows.size == table.rows.size
+      and every at, cells in table.rows { all_give(template.rows[at], row, cells) }
+    else => false
+  }
+}
+
+pub spec fn Template.all_arguments(self) -> List<Argument> {
+  if @attachment is some(attachment) { @arguments + attachment.arguments() } else { @arguments }
+}
+
+pub spec fn AttachmentTemplate.arguments(self) -> List<Argument> {
+  match self {
+    :block(block) => block.arguments
+    :table(table) => table.rows.flat_map(row => row)
+  }
+}
+
+// Whether there are cases, and each has a step at this position that carries something of this
+// form.
+spec fn all_carry(cases: [Case], at: Size, first: Attachment) -> Bool {
+  cases.size > 0 and every case in cases {
+    at < case.steps.size
+      and case.steps[at].attachment is some(its)
+      and have_same_form(its.value, first)
+  }
+}
