@@ -13,7 +13,7 @@ pub type Argument = fixed(Text) | varying(Column)
 // that each case gives those slots.
 internal fn arguments_for(slots: [SlotName], rows: [[Text]]) -> List<Argument> {
   proved require rows.size > 0, every values in rows { values.size == slots.size }
-  claim result.size == slots.size and every argument in result { argument.has_rows(rows.size) }
+  claim result.size == slots.size and every argument in result { argument.has_row_count(rows.size) }
   claim every row, values in rows { all_give(result, row, values) }
 
   List.filled_by(slots.size, at => Argument.of(slots[at], rows.map(values => values[at])))
@@ -22,7 +22,7 @@ internal fn arguments_for(slots: [SlotName], rows: [[Text]]) -> List<Argument> {
 internal fn Argument.of(slot: SlotName, take cells: List<Text>) -> Argument {
   proved require cells.size > 0
   claim every row, cell in old cells { result.gives(row, cell) }
-  claim result.has_rows(old cells.size)
+  claim result.has_row_count(old cells.size)
 
   if cells.all(cell => cell == cells[0]) {
     :fixed(cells[0])
@@ -32,7 +32,7 @@ internal fn Argument.of(slot: SlotName, take cells: List<Text>) -> Argument {
 }
 
 internal fn values_at(arguments: [Argument], row: Size) -> List<Text> {
-  proved require every argument in arguments { argument.has_row(row) }
+  proved require every argument in arguments { argument.has_value_at(row) }
   claim result.size == arguments.size
   claim all_give(arguments, row, result)
 
@@ -40,7 +40,7 @@ internal fn values_at(arguments: [Argument], row: Size) -> List<Text> {
 }
 
 internal fn Argument.at(self, row: Size) -> Text {
-  proved require @has_row(row)
+  proved require @has_value_at(row)
 
   match self {
     :fixed(value) => value
@@ -59,20 +59,17 @@ pub spec fn Argument.gives(self, row: Int, value: [u8]) -> Bool {
   }
 }
 
-pub spec fn Argument.has_rows(self, count: Int) -> Bool {
+// Whether the argument's column, if it has one, has just this many cells.
+pub spec fn Argument.has_row_count(self, count: Int) -> Bool {
   if self is :varying(column) { column.cells.size == count } else { true }
 }
 
-pub spec fn Argument.has_row(self, row: Int) -> Bool {
+pub spec fn Argument.has_value_at(self, row: Int) -> Bool {
   if self is :varying(column) { row < column.cells.size } else { true }
 }
 
 // Whether the argument's column, if it has one, is one of these.
 pub spec fn Argument.is_among(self, columns: [Column]) -> Bool {
-  if self is :varying(column) { columns.has(column) } else { true }
-}
-
-pub spec fn Argument.is_in(self, columns: Set<Column>) -> Bool {
   if self is :varying(column) { columns.has(column) } else { true }
 }
 

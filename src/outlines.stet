@@ -18,9 +18,9 @@ pub type Outline {
   pub readonly originals: ProofOnly<List<Case>>,
 }
   claim @row_tags.size == @originals.size > 0
-  claim @name_end.has_rows(@row_tags.size)
+  claim @name_end.has_row_count(@row_tags.size)
   claim every step in @steps {
-    every argument in step.all_arguments() { argument.has_rows(@row_tags.size) }
+    every argument in step.all_arguments() { argument.has_row_count(@row_tags.size) }
   }
   claim every row, case in @originals {
     @name_start.is_prefix_of(case.name) and @name_end.gives(row, case.name[@name_start.size..])
@@ -83,8 +83,8 @@ pub fn Outline.columns(self) -> List<Column> {
   var columns = Set<Column>()
   if @name_end is :varying(column) { columns.add(column) }
   for at, step in @steps {
-    invariant @name_end.is_in(columns) and every done in @steps[..at] {
-      every argument in done.all_arguments() { argument.is_in(columns) }
+    invariant @name_end.is_among(columns.keys()) and every done in @steps[..at] {
+      every argument in done.all_arguments() { argument.is_among(columns.keys()) }
     }
 
     invariant every column in columns { column.cells.size == @row_tags.size }
@@ -98,7 +98,7 @@ pub fn Outline.columns(self) -> List<Column> {
 
 fn add_columns(edit columns: Set<Column>, arguments: [Argument]) {
   claim every column in old columns { columns.has(column) }
-  claim every argument in arguments { argument.is_in(columns) }
+  claim every argument in arguments { argument.is_among(columns.keys()) }
   claim every column in columns { (old columns).has(column) or arguments.has(:varying(column)) }
 
   for argument in arguments {

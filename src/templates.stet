@@ -27,7 +27,7 @@ internal fn Template.of(cases: [Case], at: Size) -> Template {
   proved require cases.size > 0, at < cases[0].steps.size
   proved require every case in cases { have_same_structure(case, cases[0]) }
   claim every row, case in cases { result.gives(row, case.steps[at]) }
-  claim every argument in result.all_arguments() { argument.has_rows(cases.size) }
+  claim every argument in result.all_arguments() { argument.has_row_count(cases.size) }
 
   Step { phase, pattern, .. } = cases[0].steps[at]
   arguments = arguments_for(pattern.slots, cases.map(case => case.steps[at].values[..]))
@@ -47,7 +47,7 @@ fn AttachmentTemplate.of(first: Attachment, cases: [Case], at: Size) -> Attachme
     case.steps[at].attachment is some(its) and result.gives(row, its.value)
   }
 
-  claim every argument in result.arguments() { argument.has_rows(cases.size) }
+  claim every argument in result.arguments() { argument.has_row_count(cases.size) }
 
   match first {
     :block(block) => {
@@ -97,7 +97,7 @@ pub fn Template.attached_arguments(self) -> List<Argument> {
 
 // Returns the step that the template stands for in this row.
 internal fn Template.at(self, row: Size) -> Step {
-  proved require every argument in @all_arguments() { argument.has_row(row) }
+  proved require every argument in @all_arguments() { argument.has_value_at(row) }
   claim every step: Step {
     if @gives(row, step) { result == step }
   }
@@ -111,7 +111,7 @@ internal fn Template.at(self, row: Size) -> Step {
 }
 
 fn AttachmentTemplate.at(self, row: Size) -> Attachment {
-  proved require every argument in @arguments() { argument.has_row(row) }
+  proved require every argument in @arguments() { argument.has_value_at(row) }
   claim every attachment: Attachment {
     if @gives(row, attachment) { result == attachment }
   }
