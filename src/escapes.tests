@@ -1,14 +1,14 @@
-test "a line of ordinary text is left alone" {
+test "ordinary text after a keyword is left alone" {
   text =
     each("", "3 < 5 | 5 > 3", "<b>hi</b>", `C:\users\new`, "# 1 @ home", "naïve  日本語 👍", `\`)
-  expect line(text) == text
+  expect after_keyword(text) == text
 }
 
-test "a line escapes what would be lost or misread" {
-  expect line("a\nThen b\r\t") == `a\u{a}Then b\u{d}\u{9}`
-  expect line("  a b\u{a0}") == `\u{20} a b\u{a0}`
-  expect line("a\u{2028}\u{85}\u{202e}\u{feff}b") == `a\u{2028}\u{85}\u{202e}\u{feff}b`
-  expect line(`\u{20}`) == `\u{5c}u{20}`
+test "text after a keyword escapes what would be lost or misread" {
+  expect after_keyword("a\nThen b\r\t") == `a\u{a}Then b\u{d}\u{9}`
+  expect after_keyword("  a b\u{a0}") == `\u{20} a b\u{a0}`
+  expect after_keyword("a\u{2028}\u{85}\u{202e}\u{feff}b") == `a\u{2028}\u{85}\u{202e}\u{feff}b`
+  expect after_keyword(`\u{20}`) == `\u{5c}u{20}`
 }
 
 test "a cell stays one cell" {
@@ -92,7 +92,7 @@ test "no character is escaped that needn't be" {
     c = Char.of(u32(code)) else continue
     if c.is_unsafe_to_print() or c == '\u{feff}' { continue }
     text = "a{c}b"
-    expect line(text) == text
+    expect after_keyword(text) == text
     expect block_line("{c}{text}{c}") == "{c}{text}{c}"
     expect description_line("{text}{c}") == "{text}{c}"
     expect (description_line("{c}") == "{c}") == (c is not '#' | '@')

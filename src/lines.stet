@@ -61,14 +61,14 @@ pub fn title_line(section: Section, title: Str) -> Text {
 
   if title.is_empty() { return section.keyword }
 
-  "{section.keyword} {escapes.line(title)}"
+  "{section.keyword} {escapes.after_keyword(title)}"
 }
 
 internal fn step_line(keyword: Str, sentence: Str) -> Text {
   proved require reader.is_step_keyword(keyword)
   claim reads_as(result, :step(ReadStep { keyword, sentence }))
 
-  escaped = escapes.line(sentence)
+  escaped = escapes.after_keyword(sentence)
   written = visible(escaped)
   proof step_reads_back(keyword, written, sentence)
   "{keyword} {written}"

@@ -6,8 +6,7 @@ part of escapes
 // Whether `written` reads back as the text, and has nothing that Gherkin would unescape.
 spec fn is_block_text(written: [u8], text: [u8]) -> Bool {
   is_one_line(written)
-    and blocks.is_printable_but_for_tabs(written)
-    and unescaped(written, false) == some(text)
+    and spells_untrimmed(written, text)
     and has_no_escaped_quotes(written, written.size)
     and (text.has('"') or not written.has('"'))
 }
@@ -17,14 +16,11 @@ spec fn has_no_escaped_quotes(written: [u8], end: Int) -> Bool {
   every at in 0..end { not has_escaped_quotes_at(written, at) }
 }
 
-proof fn kept_char_adds_no_quotes(written: [u8], piece: [u8], rest: [u8], c: Char) {
-  require piece == utf8_of(Int(c)), has_no_escaped_quotes(written + piece + rest, written.size)
-  require not has_escaped_quotes_at(piece + rest, 0)
-  claim has_no_escaped_quotes(written + piece + rest, written.size + piece.size)
-}
-
-proof fn escape_adds_no_quotes(written: [u8], unread: [u8], piece: [u8], rest: [u8], c: Char) {
-  require is_escape_of(piece, c), has_no_escaped_quotes(written + unread, written.size)
+// `unread` is the character and the `rest` after it, and `piece` is written for that character.
+proof fn piece_adds_no_quotes(written: [u8], unread: [u8], piece: [u8], rest: [u8], c: Char) {
+  require unread == utf8_of(Int(c)) + rest, has_no_escaped_quotes(written + unread, written.size)
+  require is_escape_of(piece, c)
+    or (piece == utf8_of(Int(c)) and not has_escaped_quotes_at(unread, 0))
   claim has_no_escaped_quotes(written + piece + rest, written.size + piece.size)
 }
 
@@ -68,16 +64,5 @@ proof fn unfenced_line_reads_back(written: [u8], text: [u8]) {
     start = written.find_or_end('"')
     prove every at in 0..start { written[at] != '\\' } by { utf8_chars_cut(written[..start], at) }
     plain_start(written, text, start + 3)
-  }
-}
-
-proof fn plain_start(written: [u8], text: [u8], size: Int) {
-  require unescaped(written, false) == some(text), 0 <= size <= written.size
-  require every at in 0..size { written[at] != '\\' }
-  decreases size
-  claim size <= text.size and text[..size] == written[..size]
-
-  if size > 0 and unescaped(written[1..], false) is some(rest) {
-    plain_start(written[1..], rest, size - 1)
   }
 }

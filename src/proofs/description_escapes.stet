@@ -3,18 +3,46 @@
 
 part of escapes
 
-// Whether no part begins before `end`, with only white space ahead of it.
-spec fn begins_no_part(line: [u8], end: Int) -> Bool {
-  every at in 0..end { not (begins_part(line[at..]) and is_all_blank(line[..at])) }
+spec fn is_blank_as_written(text: [u8]) -> Bool {
+  is_all_blank(text) and blocks.is_printable_but_for_tabs(text)
 }
 
-proof fn kept_char_begins_no_part(written: [u8], piece: [u8], rest: [u8], c: Char) {
-  require piece == utf8_of(Int(c)), begins_no_part(written + piece + rest, written.size)
-  require not (begins_part(piece + rest) and is_all_blank(written))
-  claim begins_no_part(written + piece + rest, written.size + piece.size)
+spec fn begins_part_at(line: [u8], at: Int) -> Bool {
+  0 <= at < line.size and begins_part(line[at..]) and is_blank_as_written(line[..at])
 }
 
-proof fn escape_begins_no_part(written: [u8], unread: [u8], piece: [u8], rest: [u8], c: Char) {
-  require is_utf8(written), is_escape_of(piece, c), begins_no_part(written + unread, written.size)
-  claim begins_no_part(written + piece + rest, written.size + piece.size)
+// Whether what was written for the first `at` bytes has a backslash no later than `start`, once it
+// has got that far.
+spec fn is_broken_by(written: [u8], text: [u8], at: Int, start: Size?) -> Bool {
+  backslash = written.find_or_end('\\')
+  backslash <= at
+    and if start is some(its) and its < at and text.get(its) is some(0..128) {
+      backslash <= its and backslash < written.size
+    } else {
+      true
+    }
+}
+
+// A part that the written line began would lie before any backslash, so the text would begin it
+// too.
+proof fn description_line_reads_back(written: [u8], text: [u8], start: Size?) {
+  require spells_untrimmed(written, text), is_broken_by(written, text, text.size, start)
+  require every at in 0..text.size {
+    if begins_part_at(text, at) { start == some(at) }
+  }
+
+  claim read_description_line(written) == some(text)
+
+  backslash = written.find_or_end('\\')
+  plain_start(written, text, backslash)
+  prove every at in 0..written.size {
+    not (begins_part(written[at..]) and is_all_blank(written[..at]))
+  } by {
+    if begins_part(written[at..]) and is_all_blank(written[..at]) {
+      utf8_chars_cut(written, at)
+      blank_has_no_graphic(written[..at])
+      prove at < backslash
+      prove begins_part_at(text, at)
+    }
+  }
 }

@@ -3,6 +3,32 @@
 
 part of escapes
 
+// Whether `written` stands for the first `at` bytes of the text, and is safe in that place.
+spec fn is_escaped_up_to(written: [u8], text: [u8], at: Int, place: Place) -> Bool {
+  0 <= at <= text.size
+    and is_one_line(written)
+    and (place == :cell or not could_begin_escape(written, text[at..]))
+    and match place {
+      :after_keyword => spells(written, text, at, in_cell: false)
+      :cell => spells(written, text, at, in_cell: true) and cell_state(written) == :ready
+      :tag => spells(written, text, at, in_cell: false) and is_one_tag(written)
+      :block => spells_untrimmed(written, text[..at])
+        and has_no_escaped_quotes(written + text[at..], written.size)
+        and (text.has('"') or not written.has('"'))
+      :description(start) =>
+        spells_untrimmed(written, text[..at]) and is_broken_by(written, text, at, start)
+    }
+}
+
+spec fn is_one_tag(written: [u8]) -> Bool {
+  has_no_blank(written) and not written.has(' ') and not written.has('@')
+}
+
+// Whether `written` reads back as the text, in a place that keeps tabs and isn't trimmed.
+spec fn spells_untrimmed(written: [u8], text: [u8]) -> Bool {
+  blocks.is_printable_but_for_tabs(written) and unescaped(written, false) == some(text)
+}
+
 // Whether `written` reads back as the first `at` bytes of the text, and no trimming would change
 // it.
 spec fn spells(written: [u8], text: [u8], at: Int, in_cell: Bool) -> Bool {
@@ -51,6 +77,43 @@ spec fn is_escape_of(piece: [u8], c: Char) -> Bool {
 
 spec fn is_graphic(byte: u8) -> Bool { ' ' < byte < 127 }
 
+// `piece` is what `escaped` writes for the character at this position.
+proof fn one_more_char(written: [u8], piece: [u8], text: Str, at: Size, c: Char, place: Place) {
+  spec end = at + utf8_of(Int(c)).size
+
+  require is_escaped_up_to(written, text, at, place)
+  require end <= text.size and text.bytes[at..end] == utf8_of(Int(c))
+  require if place is :cell and c is '|' | '\\' | '\n' {
+    piece == if c == '|' { `\|` } else if c == '\\' { `\\` } else { `\n` }
+  } else if needs_code_point(place, text, at, c) {
+    is_escape_of(piece, c)
+  } else {
+    piece == utf8_of(Int(c))
+  }
+
+  claim is_escaped_up_to(written + piece, text, end, place)
+
+  in_cell = place == :cell
+  if not phrases.is_unprintable(Int(c)) and not (in_cell and c is '\\' | '|') {
+    plain_char(c, in_cell)
+  }
+
+  if in_cell {
+    cell_escapes()
+    rows.cell_state_join(written, piece)
+  }
+
+  if place is :block | :description(_) {
+    unescaped_join(written, piece, text.bytes[..at], utf8_of(Int(c)), false)
+  } else {
+    spells_more(written, piece, text, at, c, in_cell)
+  }
+
+  if place is :block {
+    piece_adds_no_quotes(written, text.bytes[at..], piece, text.bytes[end..], c)
+  }
+}
+
 proof fn spells_more(written: [u8], piece: [u8], text: [u8], at: Int, c: Char, in_cell: Bool) {
   spec end = at + utf8_of(Int(c)).size
 
@@ -86,9 +149,30 @@ proof fn unescaped_join(a: [u8], b: [u8], read_a: [u8], read_b: [u8], in_cell: B
   }
 }
 
+// Up to its first backslash, what was written is the text itself.
+proof fn plain_start(written: [u8], text: [u8], size: Int) {
+  require unescaped(written, false) == some(text), 0 <= size <= written.size
+  require every at in 0..size { written[at] != '\\' }
+  decreases size
+  claim size <= text.size and text[..size] == written[..size]
+
+  if size > 0 and unescaped(written[1..], false) is some(rest) {
+    plain_start(written[1..], rest, size - 1)
+  }
+}
+
 proof fn plain_char(c: Char, in_cell: Bool) {
   require not phrases.is_unprintable(Int(c)), not (in_cell and c is '\\' | '|')
   claim is_piece_for(utf8_of(Int(c)), c, in_cell) and utf8_chars(utf8_of(Int(c))) == [Int(c)]
+}
+
+proof fn blank_has_no_graphic(text: [u8]) {
+  require is_utf8(text), is_all_blank(text)
+  claim every byte in text { not is_graphic(byte) }
+
+  prove every at in 0..text.size { not is_graphic(text[at]) } by {
+    if is_graphic(text[at]) { utf8_chars_cut(text, at) }
+  }
 }
 
 proof fn graphic_text(written: [u8]) {
