@@ -1,5 +1,6 @@
 // What fills a slot in an outline: one value for every case, or a column that has a value for each.
 
+import ./cases { Case }
 import ./patterns { SlotName }
 
 // The values that one slot takes, with a cell for each row.
@@ -9,14 +10,19 @@ pub type Column { pub readonly slot: SlotName, pub readonly cells: List<Text> }
 
 pub type Argument = fixed(Text) | varying(Column)
 
-// Returns an argument for each slot of a sentence, a block or a table's row. `rows` has the values
-// that each case gives those slots.
-internal fn arguments_for(slots: [SlotName], rows: [[Text]]) -> List<Argument> {
-  proved require rows.size > 0, every values in rows { values.size == slots.size }
-  claim result.size == slots.size and every argument in result { argument.has_row_count(rows.size) }
-  claim every row, values in rows { all_give(result, row, values) }
+// Returns an argument for each slot of a sentence, a block or a table's row. `values_of` returns
+// the values that a case gives those slots.
+internal fn arguments_for(
+  slots: [SlotName],
+  cases: [Case],
+  values_of: pure fn(Case) -> [Text],
+) -> List<Argument> {
+  proved require cases.size > 0, every case in cases { values_of(case).size == slots.size }
+  claim result.size == slots.size
+    and every argument in result { argument.has_row_count(cases.size) }
+  claim every row, case in cases { all_give(result, row, values_of(case)) }
 
-  List.filled_by(slots.size, at => Argument.of(slots[at], rows.map(values => values[at])))
+  List.filled_by(slots.size, at => Argument.of(slots[at], cases.map(case => values_of(case)[at])))
 }
 
 internal fn Argument.of(slot: SlotName, take cells: List<Text>) -> Argument {

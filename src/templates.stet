@@ -30,7 +30,7 @@ internal fn Template.of(cases: [Case], at: Size) -> Template {
   claim every argument in result.all_arguments() { argument.has_row_count(cases.size) }
 
   Step { phase, pattern, .. } = cases[0].steps[at]
-  arguments = arguments_for(pattern.slots, cases.map(case => case.steps[at].values[..]))
+  arguments = arguments_for(pattern.slots, cases, case => case.steps[at].values)
   attachment: Box<AttachmentTemplate>? = if cases[0].steps[at].attachment is some(first) {
     Box.of(AttachmentTemplate.of(first.value, cases, at))
   } else {
@@ -51,15 +51,14 @@ fn AttachmentTemplate.of(first: Attachment, cases: [Case], at: Size) -> Attachme
 
   match first {
     :block(block) => {
-      values = cases.map(case => block_values(case.steps[at]))
-      arguments = arguments_for(block.pattern.slots, values)
+      arguments = arguments_for(block.pattern.slots, cases, case => block_values(case.steps[at]))
       :block(BlockTemplate { media_type: block.media_type, pattern: block.pattern, arguments })
     }
     :table(table) => {
       // A whole table is the same in all of these cases, so none of its arguments varies.
       slots = table.slots()
       rows = List.filled_by(table.rows.size, row => {
-        arguments_for(slots, cases.map(case => table_row(case.steps[at], row)))
+        arguments_for(slots, cases, case => table_row(case.steps[at], row))
       })
 
       // allow(slow-guard): It looks once at each of the rows that were just built.
