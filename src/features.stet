@@ -3,6 +3,7 @@
 import ./cases { Case, Step }
 import ./grouping
 import ./outlines { Outline }
+import ./promises { have_same_structure, sharing_stops_at }
 
 pub type Feature {
   pub readonly title: Text,
@@ -40,7 +41,7 @@ pub fn fold(title: Str, cases: [Case], description: Str) -> Feature {
   prove every later in 0..outlines.size {
     every earlier in 0..later {
       every a in outlines[later].originals {
-        every b in outlines[earlier].originals { not grouping.have_same_structure(a, b) }
+        every b in outlines[earlier].originals { not have_same_structure(a, b) }
       }
     }
   } by {
@@ -70,7 +71,7 @@ pub spec fn Feature.splits_no_group(self) -> Bool {
   every later in 0..@outlines.size {
     every earlier in 0..later {
       every a in @outlines[later].originals {
-        every b in @outlines[earlier].originals { not grouping.have_same_structure(a, b) }
+        every b in @outlines[earlier].originals { not have_same_structure(a, b) }
       }
     }
   }
@@ -93,13 +94,4 @@ fn shared_setup(cases: [Case]) -> List<Step> {
 // A case keeps its last step, since Gherkin skips the background of a scenario that has none.
 fn can_share(case: Case, at: Size, step: Step) -> Bool {
   at < case.steps.size - 1 and step.phase == :setup and case.steps[at] == step
-}
-
-// Sharing stops only at a step that's some case's last, isn't setup, or differs between two cases.
-pub spec fn sharing_stops_at(next: Size, cases: [Case]) -> Bool {
-  cases.size < 2 or any case in cases {
-    case.steps.size <= next + 1
-      or case.steps[next].phase != :setup
-      or (next < cases[0].steps.size and case.steps[next] != cases[0].steps[next])
-  }
 }

@@ -2,42 +2,12 @@
 // cases in order.
 
 import ./attachments { Attachment, Table }
-import ./cases { Case, Phase, Step }
+import ./cases { Case, Phase }
 import ./patterns { Pattern }
+import ./promises { have_same_structure }
 
 // All of an attachment but its values.
 type Form = block(Text, Pattern) | table(List<Text>, Size) | whole_table(Table)
-
-// Whether two cases differ only in their values, names and tags.
-pub spec fn have_same_structure(a: Case, b: Case) -> Bool {
-  opaque
-
-  a.steps.size == b.steps.size and every at, step in a.steps {
-    step.phase == b.steps[at].phase
-      and step.pattern == b.steps[at].pattern
-      and carry_alike(step, b.steps[at])
-  }
-}
-
-spec fn carry_alike(a: Step, b: Step) -> Bool {
-  match (a.attachment, b.attachment) {
-    (none, none) => true
-    (some(one), some(other)) => have_same_form(one.value, other.value)
-    else => false
-  }
-}
-
-pub spec fn have_same_form(a: Attachment, b: Attachment) -> Bool {
-  match (a, b) {
-    (:block(one), :block(other)) =>
-      one.media_type == other.media_type and one.pattern == other.pattern
-    (:table(one), :table(other)) => one.headings == other.headings
-      and one.is_whole == other.is_whole
-      and one.rows.size == other.rows.size
-      and (not one.is_whole or one.rows == other.rows)
-    else => false
-  }
-}
 
 pub fn by_structure(cases: [Case]) -> List<List<Case>> {
   claim is_permutation(result.flat_map(group => group), cases)

@@ -10,7 +10,7 @@ import ./arguments { Argument, Column }
 import ./cases { Case, Step }
 import ./outlines { Outline }
 import ./patterns
-import ./promises { step_as_read }
+import ./promises { as_read, is_mentioned_in, step_as_read }
 
 // The headings are chosen against whole sentences, since a value and the text beside it can spell
 // a placeholder between them. Some tools also fill placeholders in tags and in the background.
@@ -22,7 +22,7 @@ internal fn for_columns(outline: Outline, background: [Step]) -> Map<Column, Tex
   texts = outline.expand(background).flat_map(texts_of)
   chosen = choose(columns.map(column_name), texts)
   prove every heading in chosen {
-    every case in outline.originals { is_clear_of(case, heading) }
+    every case in outline.originals { not is_mentioned_in(as_read(case), heading) }
   } by {
     prove every step in case.steps { not step_as_read(step).mentions(heading) } by {
       own = texts_of(case)
@@ -155,16 +155,8 @@ pub spec fn are_headings_for(heading_of: Map<Column, Text>, outline: Outline) ->
       column.cells.size == outline.row_tags.size
         and has_no_bracket(heading)
         and (every other, its_heading in heading_of { other == column or its_heading != heading })
-        and every case in outline.originals { is_clear_of(case, heading) }
+        and every case in outline.originals { not is_mentioned_in(as_read(case), heading) }
     }
-}
-
-spec fn is_clear_of(case: Case, heading: [u8]) -> Bool {
-  opaque
-
-  not mentions(case.name, heading)
-    and (every tag in case.tags { not mentions(tag, heading) })
-    and every step in case.steps { not step_as_read(step).mentions(heading) }
 }
 
 pub spec fn headings_in(heading_of: Map<Column, Text>) -> List<List<u8>> {

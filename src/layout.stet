@@ -7,7 +7,6 @@ import ../reader/steps as read_steps { ReadStep }
 import ./cases { Case }
 import ./description_layout { add_description }
 import ./features { Feature }
-import ./grouping
 import ./indents
 import ./lines { add_blank_line, add_line, add_tags, title_line }
 import ./outline_layout { add_outline, is_outline_of }

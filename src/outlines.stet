@@ -3,7 +3,7 @@
 
 import ./arguments { Argument, Column, any_varies }
 import ./cases { Case, Step }
-import ./grouping { have_same_structure }
+import ./promises { have_same_structure }
 import ./templates { Template }
 
 // Each case is a row. Its name is `name_start` followed by `name_end`, and its tags are `tags`

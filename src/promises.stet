@@ -5,8 +5,6 @@ import ../reader/placeholders { has_no_bracket, mentions }
 import ../reader/steps { ReadAttachment, ReadBlock, ReadStep }
 import ./attachments { Attachment, Table }
 import ./cases { Case, Phase, Step }
-import ./features
-import ./grouping { have_same_structure }
 
 // All that the file shows of a case: its name, its tags, and each step's keyword, sentence and
 // block or table.
@@ -99,6 +97,8 @@ pub spec fn has_safe_headings(scenario: Scenario, background: [ReadStep]) -> Boo
 }
 
 pub spec fn is_mentioned_in(case: ReadCase, heading: [u8]) -> Bool {
+  opaque
+
   mentions(case.name, heading)
     or (any tag in case.tags { mentions(tag, heading) })
     or any step in case.steps { step.mentions(heading) }
@@ -118,6 +118,37 @@ pub spec fn folds_together(file: File, cases: [Case]) -> Bool {
   }
 }
 
+// Whether two cases differ only in their values, names and tags.
+pub spec fn have_same_structure(a: Case, b: Case) -> Bool {
+  opaque
+
+  a.steps.size == b.steps.size and every at, step in a.steps {
+    step.phase == b.steps[at].phase
+      and step.pattern == b.steps[at].pattern
+      and carry_alike(step, b.steps[at])
+  }
+}
+
+spec fn carry_alike(a: Step, b: Step) -> Bool {
+  match (a.attachment, b.attachment) {
+    (none, none) => true
+    (some(one), some(other)) => have_same_form(one.value, other.value)
+    else => false
+  }
+}
+
+pub spec fn have_same_form(a: Attachment, b: Attachment) -> Bool {
+  match (a, b) {
+    (:block(one), :block(other)) =>
+      one.media_type == other.media_type and one.pattern == other.pattern
+    (:table(one), :table(other)) => one.headings == other.headings
+      and one.is_whole == other.is_whole
+      and one.rows.size == other.rows.size
+      and (not one.is_whole or one.rows == other.rows)
+    else => false
+  }
+}
+
 // Whether the background has only setup steps that every case begins with, and all that it could.
 pub spec fn has_shared_setup(file: File, cases: [Case]) -> Bool {
   size = file.background.size
@@ -128,5 +159,14 @@ pub spec fn has_shared_setup(file: File, cases: [Case]) -> Bool {
         and cases[0].steps[..size] == case.steps[..size]
         and steps_as_read(case.steps[..size]) == file.background
     })
-    and features.sharing_stops_at(size, cases)
+    and sharing_stops_at(size, cases)
+}
+
+// Sharing stops only at a step that's some case's last, isn't setup, or differs between two cases.
+pub spec fn sharing_stops_at(next: Size, cases: [Case]) -> Bool {
+  cases.size < 2 or any case in cases {
+    case.steps.size <= next + 1
+      or case.steps[next].phase != :setup
+      or (next < cases[0].steps.size and case.steps[next] != cases[0].steps[next])
+  }
 }

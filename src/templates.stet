@@ -3,8 +3,8 @@
 import ./arguments { Argument, all_give, arguments_for, values_at }
 import ./attachments { Attachment, Block, MediaType, Table }
 import ./cases { Case, Phase, Step }
-import ./grouping { have_same_form, have_same_structure }
 import ./patterns { Pattern }
+import ./promises { have_same_form, have_same_structure }
 
 // A step whose values may depend on the row.
 pub data Template {

@@ -62,7 +62,7 @@ pub proof fn file_keeps_promises(file: File, feature: Feature, cases: [Case]) {
 
   prove every a in cases {
     every b in cases {
-      if grouping.have_same_structure(a, b) and a.steps != b.steps {
+      if promises.have_same_structure(a, b) and a.steps != b.steps {
         any scenario in file.scenarios {
           scenario.cases(file.background).has(as_read(a))
             and scenario.cases(file.background).has(as_read(b))
@@ -72,7 +72,7 @@ pub proof fn file_keeps_promises(file: File, feature: Feature, cases: [Case]) {
   } by {
     if feature.outlines.find_where(outline => outline.originals.has(a)) is some(first)
         and feature.outlines.find_where(outline => outline.originals.has(b)) is some(second) {
-      prove grouping.have_same_structure(b, a)
+      prove promises.have_same_structure(b, a)
       prove first == second
       originals = feature.outlines[first].originals
       prove is_kept_together(originals, file)
