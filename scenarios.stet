@@ -71,9 +71,10 @@ pub fn write(title: Str, test_cases: [Case], description: Str = "") -> Text {
   // Cases that differ only in values are one scenario.
   claim if read_file(result) is some(file) { promises.folds_together(file, test_cases) }
 
-  // Tables line up, have only columns that vary, and have headings that no literal text mentions.
+  // An outline's examples line up, have only columns that vary, and have headings that no literal
+  // text mentions.
   claim if read_file(result) is some(file) {
-    every scenario in file.scenarios { promises.has_sound_tables(scenario, file.background) }
+    every scenario in file.scenarios { promises.has_sound_examples(scenario, file.background) }
   }
 
   feature = fold(title, test_cases, description)
@@ -85,7 +86,7 @@ pub fn write(title: Str, test_cases: [Case], description: Str = "") -> Text {
   text
 }
 
-// A feature whose shared setup and tables have been worked out.
+// A feature whose shared setup and examples have been worked out.
 pub type Feature { folded: features.Feature }
 
 // Does the first half of `write`, for a caller who wants to see what the file stands for.
@@ -106,8 +107,8 @@ pub fn Feature.text(self) -> Text {
   layout.feature_text(@folded)
 }
 
-// Expands the shared setup and the tables. That gives back the cases that were folded, in the order
-// in which the file has them.
+// Expands the shared setup and the examples. That gives back the cases that were folded, in the
+// order in which the file has them.
 pub fn Feature.expand(self) -> List<Case> {
   claim result == @folded.originals()
 

@@ -9,7 +9,7 @@ import ./steps { ReadAttachment, ReadStep }
 // A case as the file shows it. An "And" has been replaced by the keyword that it repeats.
 pub spec data ReadCase { name: List<u8>, tags: List<List<u8>>, steps: List<ReadStep> }
 
-// One row of an outline, with the tags and the headings of its table.
+// One row of an outline, with the tags and the headings of its table of examples.
 pub spec data Example { tags: List<List<u8>>, headings: TableLine, values: TableLine }
 
 // A plain scenario has no examples, and an outline has at least one.
@@ -28,7 +28,7 @@ pub spec fn read_file(text: [u8]) -> File? {
   if reader.can_end() { reader.file() } else { none }
 }
 
-// Expands the background and the tables.
+// Expands the background and the examples.
 pub spec fn File.cases(self) -> List<ReadCase> {
   @scenarios.flat_map(scenario => scenario.cases(@background))
 }
@@ -72,9 +72,9 @@ pub spec data Reader {
   // All that came before the background or the scenario that's being read, which is `open`.
   done: File = File { title: [], description: [], background: [], scenarios: [] },
   open: Scenario = scenario_named([], []),
-  // Tags for the next line, which has to be a scenario's or a table's first.
+  // Tags for the next line, which has to begin a scenario or a table of examples.
   next_tags: List<List<u8>> = [],
-  table_tags: List<List<u8>> = [],
+  examples_tags: List<List<u8>> = [],
 }
 
 pub spec fn scenario_named(name: [u8], tags: [[u8]]) -> Scenario {
@@ -122,7 +122,7 @@ pub spec fn Reader.after(self, line: Line) -> Reader {
     :examples if @place is :outline | :in_rows(_) => Reader {
       ..self,
       place: :before_headings,
-      table_tags: @next_tags,
+      examples_tags: @next_tags,
       next_tags: [],
     }
     :row(row) if has_no_tags => @after_row(row)
@@ -169,7 +169,7 @@ spec fn Reader.after_row(self, values: TableLine) -> Reader {
     :before_headings => Reader { ..self, place: :before_rows(values) }
     :before_rows(headings) | :in_rows(headings)
         if headings.row.cells.size == values.row.cells.size => {
-      examples = @open.examples + [Example { tags: @table_tags, headings, values }]
+      examples = @open.examples + [Example { tags: @examples_tags, headings, values }]
       Reader { ..self, place: :in_rows(headings), open: Scenario { ..@open, examples } }
     }
     else => Reader { place: :lost }

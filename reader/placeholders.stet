@@ -1,4 +1,4 @@
-// How a reader of the file fills in an outline from one row of its table.
+// How a reader of the file fills in an outline from one row of its examples.
 
 // Like Cucumber, this fills in one column after another, so it looks for placeholders in values
 // too.

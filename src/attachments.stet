@@ -44,7 +44,8 @@ pub spec fn Table.has_columns(self, columns: [List<Text>]) -> Bool {
   }
 }
 
-// Returns all of its text in which a reader would fill in placeholders.
+// Returns the block's text, or the table's headings and cells. A reader also fills in placeholders
+// in a media type, which is left out because it can't have an angle bracket.
 pub fn Attachment.texts(self) -> List<Text> {
   claim @is_among(result)
 

@@ -32,7 +32,7 @@ pub fn by_structure(cases: [Case]) -> List<List<Case>> {
   groups.values()
 }
 
-// Brings together the cases that have the same tags, so that they can share a table.
+// Brings together the cases that have the same tags, so that they can share a table of examples.
 pub fn gathered_by_tags(cases: [Case]) -> List<Case> {
   claim is_permutation(result, cases)
 

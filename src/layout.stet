@@ -78,7 +78,9 @@ pub spec fn is_file_of(file: File, feature: Feature, done: [Outline]) -> Bool {
     and file.description == promises.description_as_read(feature.description)
     and file.background == steps_as_read(feature.background)
     and file.cases() == cases_as_read(done.flat_map(outline => outline.originals))
-    and (every scenario in file.scenarios { promises.has_sound_tables(scenario, file.background) })
+    and (every scenario in file.scenarios {
+      promises.has_sound_examples(scenario, file.background)
+    })
     and every outline in done { is_kept_together(outline.originals, file) }
 }
 

@@ -59,13 +59,13 @@ fn add_examples(edit out: Text, outline: Outline, heading_of: Map<Column, Text>)
         reader_after(out) == before
       } else {
         has_read_rows(before, reader_after(out), row, outline, heading_of)
-          and reader_after(out).table_tags == outline.row_tags[row - 1]
+          and reader_after(out).examples_tags == outline.row_tags[row - 1]
           and reader_after(out).place == :in_rows(examples_line(headings_in(heading_of), widths))
           and reader_after(out).open.examples[0].headings.row.widths == widths
       }
     }
 
-    // Gherkin has no tags for a single row, so a row whose tags differ starts another table.
+    // Gherkin has no tags for a single row, so a row whose tags differ starts another "Examples:".
     if row == 0 or tags != outline.row_tags[row - 1] {
       add_blank_line(edit out)
       add_tags(edit out, indents.examples, tags)
@@ -82,5 +82,5 @@ pub spec fn is_outline_of(scenario: Scenario, outline: Outline, background: [Ste
   opaque
 
   scenario.cases(steps_as_read(background)) == cases_as_read(outline.originals)
-    and promises.has_sound_tables(scenario, steps_as_read(background))
+    and promises.has_sound_examples(scenario, steps_as_read(background))
 }

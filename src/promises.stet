@@ -56,13 +56,13 @@ pub spec fn is_empty_line(line: [u8]) -> Bool {
   every byte in line { byte == ' ' or byte == '\t' }
 }
 
-pub spec fn has_sound_tables(scenario: Scenario, background: [ReadStep]) -> Bool {
+pub spec fn has_sound_examples(scenario: Scenario, background: [ReadStep]) -> Bool {
   opaque
 
   lines_up(scenario) and every_column_varies(scenario) and has_safe_headings(scenario, background)
 }
 
-// Whether all of an outline's tables have their dividers in the same places on a screen.
+// Whether all of an outline's examples have their dividers in the same places on a screen.
 pub spec fn lines_up(scenario: Scenario) -> Bool {
   every example in scenario.examples {
     first = scenario.examples[0].headings
@@ -72,7 +72,7 @@ pub spec fn lines_up(scenario: Scenario) -> Bool {
   }
 }
 
-// Whether an outline's tables have the same columns, and none has one value in every row.
+// Whether an outline's examples all have the same columns, and none has one value in every row.
 pub spec fn every_column_varies(scenario: Scenario) -> Bool {
   every example in scenario.examples {
     example.headings.row.cells == scenario.examples[0].headings.row.cells
@@ -96,6 +96,7 @@ pub spec fn has_safe_headings(scenario: Scenario, background: [ReadStep]) -> Boo
   }
 }
 
+// Whether the case has <heading> in its name, a tag or a step.
 pub spec fn is_mentioned_in(case: ReadCase, heading: [u8]) -> Bool {
   opaque
 

@@ -11,7 +11,7 @@ fn withdrawal(name: Str, who: Str, amount: Str, left: Str) -> Case {
   Case { name, steps }
 }
 
-test "cases that differ only in values become one table" {
+test "cases that differ only in values become one outline" {
   cases = [withdrawal("Some", "Ann", "20", "80"), withdrawal("Everything", "Bo", "100", "0")]
   expect scenarios.write("Cash", cases) == `
     Feature: Cash
@@ -153,7 +153,7 @@ test "a heading also keeps clear of the background, the tags and the names" {
   expect scenarios.write("", cases).contains("When I pay <a 2>\n")
 }
 
-test "any number of cases that differ only in values are one table" {
+test "any number of cases that differ only in values are one outline" {
   count = each(2, 9, 12, 21, 100, 257, 1025)
   values = List.filled_by(count, n => n.zero_pad(4))
   rows = values.map(value => "      | {value} |").join("\n")

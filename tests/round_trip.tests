@@ -21,11 +21,13 @@ test "expanding gives back every case, in the file's order" (extra: List<Text>) 
   }
 }
 
-test "each step's table lines up, and so do all of an outline's, at any size" (extra: List<Text>) {
+test "each step's table lines up, and so do an outline's examples, at any size" (
+  extra: List<Text>,
+) {
   set_time_limit(120s)
   text = scenarios.write("Samples", sample_cases(extra, each(Scale.all)))
 
-  // An outline's tables have no step between them.
+  // An outline's tables of examples have no step between them.
   for part in outside_blocks(text)
       .split_where(line => line.trim().cut(' ').0 is "Given" | "When" | "Then" | "And") {
     examples_start = part.find("    Examples:") else part.size
