@@ -1,6 +1,5 @@
 // What fills a slot in an outline: one value for every case, or a column that has a value for each.
 
-import ./cases { Case }
 import ./patterns { SlotName }
 
 // The values that one slot takes, with a cell for each row.
@@ -9,21 +8,6 @@ pub type Column { pub readonly slot: SlotName, pub readonly cells: List<Text> }
   claim any cell in @cells { cell != @cells[0] }
 
 pub type Argument = fixed(Text) | varying(Column)
-
-// Returns an argument for each slot of a sentence, a block or a table's row. `values_of` returns
-// the values that a case gives those slots.
-internal fn arguments_for(
-  slots: [SlotName],
-  cases: [Case],
-  values_of: pure fn(Case) -> [Text],
-) -> List<Argument> {
-  proved require cases.size > 0, every case in cases { values_of(case).size == slots.size }
-  claim result.size == slots.size
-    and every argument in result { argument.has_row_count(cases.size) }
-  claim every row, case in cases { all_give(result, row, values_of(case)) }
-
-  List.filled_by(slots.size, at => Argument.of(slots[at], cases.map(case => values_of(case)[at])))
-}
 
 internal fn Argument.of(slot: SlotName, take cells: List<Text>) -> Argument {
   proved require cells.size > 0
@@ -75,7 +59,7 @@ pub spec fn Argument.has_value_at(self, row: Int) -> Bool {
 }
 
 // Whether the argument's column, if it has one, is one of these.
-pub spec fn Argument.is_among(self, columns: [Column]) -> Bool {
+pub spec fn Argument.is_among(self, columns: Set<Column>) -> Bool {
   if self is :varying(column) { columns.has(column) } else { true }
 }
 

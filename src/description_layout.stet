@@ -70,6 +70,7 @@ fn without_empty_ends(texts: [Str]) -> [Str] {
 
   first = texts.find_where(line => has_content(line)) else return []
   last = texts.find_last_where(line => has_content(line)) else return []
+  proof ends_add_nothing(texts, first, last + 1)
   texts[first..last + 1]
 }
 

@@ -150,7 +150,7 @@ fn leading_fence(text: Str) -> Size? {
 fn is_white_space(text: Str) -> Bool {
   claim result == every code in utf8_chars(text) { is_blank(code) }
 
-  text.chars.all(c => c.is_space())
+  text.char_list().all(c => c.is_space())
 }
 
 // Returns the position of a comment, tags or a section that has only a margin before it.
@@ -159,6 +159,7 @@ fn leading_part(text: Str) -> Size? {
     if begins_part_at(text, at) { result == some(at) }
   }
 
+  proof parts_begin_at_first_graphic(text)
   start = try text.bytes.find_where(byte => ' ' < byte < 127)
   if ends_description(text.bytes[start..]) and is_margin(text[..start]) { start } else { none }
 }
@@ -168,7 +169,7 @@ fn leading_part(text: Str) -> Size? {
 fn is_margin(text: Str) -> Bool {
   claim if is_blank_as_written(text) { result }
 
-  text.chars.all(c => c.is_space() and not is_hidden_but_for_tab(c))
+  text.char_list().all(c => c.is_space() and not is_hidden_but_for_tab(c))
 }
 
 // Whether this begins a comment, tags or a section that may follow a feature's description. Gherkin

@@ -18,7 +18,7 @@ internal fn for_columns(outline: Outline, background: [Step]) -> Map<Column, Tex
   proved require outline.follows(background)
   claim are_headings_for(result, outline)
 
-  columns = outline.columns()
+  columns = outline.columns().into_list()
   texts = outline.expand(background).flat_map(texts_of)
   chosen = choose(columns.map(column_name), texts)
   prove every heading in chosen {

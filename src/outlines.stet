@@ -73,7 +73,7 @@ pub fn Outline.has_varying_values(self) -> Bool {
 
 // Returns the columns in the order in which they're used. Slots that have the same name, and the
 // same value in every row, share a column.
-pub fn Outline.columns(self) -> List<Column> {
+pub fn Outline.columns(self) -> Set<Column> {
   claim every column in result { column.cells.size == @row_tags.size }
   claim @name_end.is_among(result)
   claim every step in @steps {
@@ -83,8 +83,8 @@ pub fn Outline.columns(self) -> List<Column> {
   var columns = Set<Column>()
   if @name_end is :varying(column) { columns.add(column) }
   for at, step in @steps {
-    invariant @name_end.is_among(columns.keys()) and every done in @steps[..at] {
-      every argument in done.all_arguments() { argument.is_among(columns.keys()) }
+    invariant @name_end.is_among(columns) and every done in @steps[..at] {
+      every argument in done.all_arguments() { argument.is_among(columns) }
     }
 
     invariant every column in columns { column.cells.size == @row_tags.size }
@@ -93,12 +93,12 @@ pub fn Outline.columns(self) -> List<Column> {
     add_columns(edit columns, step.attached_arguments())
   }
 
-  columns.into_list()
+  columns
 }
 
 fn add_columns(edit columns: Set<Column>, arguments: [Argument]) {
   claim every column in old columns { columns.has(column) }
-  claim every argument in arguments { argument.is_among(columns.keys()) }
+  claim every argument in arguments { argument.is_among(columns) }
   claim every column in columns { (old columns).has(column) or arguments.has(:varying(column)) }
 
   for argument in arguments {

@@ -1,9 +1,9 @@
 // An outline's steps, each of which stands for one step of every case.
 
-import ./arguments { Argument, all_give, arguments_for, values_at }
+import ./arguments { Argument, all_give, values_at }
 import ./attachments { Attachment, Block, MediaType, Table }
 import ./cases { Case, Phase, Step }
-import ./patterns { Pattern }
+import ./patterns { Pattern, SlotName }
 import ./promises { have_same_form, have_same_structure }
 
 // A step whose values may depend on the row.
@@ -22,6 +22,9 @@ pub data BlockTemplate { media_type: MediaType, pattern: Pattern, arguments: Lis
 pub data TableTemplate { headings: List<Text>, rows: List<List<Argument>>, is_whole: Bool }
   where headings.size > 0 and every row in rows { row.size == headings.size }
 
+// A part of a step that has one value for each of some slots.
+type StepPart = sentence | block | table_row(Size)
+
 // Folds the step that each of these cases has at this position.
 internal fn Template.of(cases: [Case], at: Size) -> Template {
   proved require cases.size > 0, at < cases[0].steps.size
@@ -30,7 +33,7 @@ internal fn Template.of(cases: [Case], at: Size) -> Template {
   claim every argument in result.all_arguments() { argument.has_row_count(cases.size) }
 
   Step { phase, pattern, .. } = cases[0].steps[at]
-  arguments = arguments_for(pattern.slots, cases, case => case.steps[at].values)
+  arguments = arguments_for(pattern.slots, cases, at, :sentence)
   attachment: Box<AttachmentTemplate>? = if cases[0].steps[at].attachment is some(first) {
     Box.of(AttachmentTemplate.of(first.value, cases, at))
   } else {
@@ -51,15 +54,14 @@ fn AttachmentTemplate.of(first: Attachment, cases: [Case], at: Size) -> Attachme
 
   match first {
     :block(block) => {
-      arguments = arguments_for(block.pattern.slots, cases, case => block_values(case.steps[at]))
+      arguments = arguments_for(block.pattern.slots, cases, at, :block)
       :block(BlockTemplate { media_type: block.media_type, pattern: block.pattern, arguments })
     }
     :table(table) => {
       // A whole table is the same in all of these cases, so none of its arguments varies.
       slots = table.slots()
-      rows = List.filled_by(table.rows.size, row => {
-        arguments_for(slots, cases, case => table_row(case.steps[at], row))
-      })
+      rows =
+        List.filled_by(table.rows.size, row => arguments_for(slots, cases, at, :table_row(row)))
 
       // allow(slow-guard): It looks once at each of the rows that were just built.
       :table(TableTemplate { headings: table.headings, rows, is_whole: table.is_whole })
@@ -67,20 +69,35 @@ fn AttachmentTemplate.of(first: Attachment, cases: [Case], at: Size) -> Attachme
   }
 }
 
-// This and `table_row` are called in closures, where a user's project can't prove a `proved
-// require`. So they have plain ones, which the package's `must not panic` proves.
-fn block_values(step: Step) -> [Text] {
-  require step.attachment is some(:block(_))
+// Returns an argument for each slot, from that part of the step that each case has at this
+// position.
+fn arguments_for(slots: [SlotName], cases: [Case], at: Size, part: StepPart) -> List<Argument> {
+  proved require cases.size > 0,
+    every case in cases {
+      at < case.steps.size
+        and values_in(case.steps[at], part) is some(values)
+        and values.size == slots.size
+    }
 
-  some(:block(block)) = step.attachment else never
-  block.values
+  claim result.size == slots.size
+    and every argument in result { argument.has_row_count(cases.size) }
+  claim every row, case in cases {
+    values_in(case.steps[at], part) is some(values) and all_give(result, row, values)
+  }
+
+  List.filled_by(slots.size, slot => {
+    Argument.of(slots[slot], cases.map(case => (values_in(case.steps[at], part) else never)[slot]))
+  })
 }
 
-fn table_row(step: Step, row: Size) -> [Text] {
-  require step.attachment is some(:table(its)) and row < its.rows.size
-
-  some(:table(table)) = step.attachment else never
-  table.rows[row]
+fn values_in(step: Step, part: StepPart) -> [Text]? {
+  match part {
+    :sentence => step.values
+    :block if step.attachment is some(:block(block)) => block.values
+    :table_row(row) if step.attachment is some(:table(table)) and row < table.rows.size =>
+      table.rows[row]
+    else => none
+  }
 }
 
 // Returns the arguments of what the step carries, in reading order.

@@ -46,3 +46,11 @@ proof fn description_line_reads_back(written: [u8], text: [u8], start: Size?) {
     }
   }
 }
+
+proof fn parts_begin_at_first_graphic(text: [u8]) {
+  claim every at in 0..text.size {
+    if begins_part_at(text, at) { text.find_where(byte => ' ' < byte < 127) == some(at) }
+  } by {
+    if begins_part_at(text, at) { blank_has_no_graphic(text[..at]) }
+  }
+}
