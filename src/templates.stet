@@ -74,9 +74,7 @@ fn AttachmentTemplate.of(first: Attachment, cases: [Case], at: Size) -> Attachme
 fn arguments_for(slots: [SlotName], cases: [Case], at: Size, part: StepPart) -> List<Argument> {
   proved require cases.size > 0,
     every case in cases {
-      at < case.steps.size
-        and values_in(case.steps[at], part) is some(values)
-        and values.size == slots.size
+      at < case.steps.size and has_values(case.steps[at], part, slots.size)
     }
 
   claim result.size == slots.size
@@ -194,5 +192,17 @@ spec fn all_carry(cases: [Case], at: Size, first: Attachment) -> Bool {
     at < case.steps.size
       and case.steps[at].attachment is some(its)
       and have_same_form(its.value, first)
+  }
+}
+
+// Whether the step has that part, with this many values. A `proved require` that called `values_in`
+// instead would stop a user's release from ruling out panics in the code under it.
+spec fn has_values(step: Step, part: StepPart, count: Int) -> Bool {
+  match part {
+    :sentence => step.values.size == count
+    :block => step.attachment is some(:block(block)) and block.values.size == count
+    :table_row(row) => step.attachment is some(:table(table))
+      and row < table.rows.size
+      and table.headings.size == count
   }
 }

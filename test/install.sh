@@ -47,6 +47,23 @@ import team/scenarios
 fn main() { Console.print("{scenarios.fold("T", []).expand().size}") }
 END
 
+# The user's project has to rule out each panic in the code that this reaches. README.md's limits say
+# that it can't for `write`.
+releases no_panics 1 <<'END'
+must not panic
+
+import team/scenarios { Case, when }
+
+fn main() {
+  steps = [
+    when("I send:").with_block(`{count} hats`, ["1"]),
+    when("I add:").with_table(["hat"], [["1"]]),
+  ]
+
+  Console.print("{scenarios.fold("T", [Case { name: "Buy", steps }]).expand().size}")
+}
+END
+
 examples=$(grep -c '^```stet$' "$package/README.md")
 for example in $(seq "$examples"); do
   block stet "$example" | releases "example$example" "$(block gherkin "$example")"
