@@ -38,11 +38,7 @@ internal fn shown_step(outline: Outline, at: Size, heading_of: Map<Column, Text>
     phase,
     pattern,
     values: shown_values(arguments, heading_of),
-    attachment: if attachment is some(its) {
-      Box.of(shown_attachment(its.value, heading_of))
-    } else {
-      none
-    },
+    attachment: attachment.map(its => Box.of(shown_attachment(its.value, heading_of))),
   }
 
   prove every row in 0..outline.originals.size {

@@ -32,14 +32,9 @@ internal fn Template.of(cases: [Case], at: Size) -> Template {
   claim every row, case in cases { result.gives(row, case.steps[at]) }
   claim every argument in result.all_arguments() { argument.has_row_count(cases.size) }
 
-  Step { phase, pattern, .. } = cases[0].steps[at]
+  Step { phase, pattern, attachment: carried, .. } = cases[0].steps[at]
   arguments = arguments_for(pattern.slots, cases, at, :sentence)
-  attachment: Box<AttachmentTemplate>? = if cases[0].steps[at].attachment is some(first) {
-    Box.of(AttachmentTemplate.of(first.value, cases, at))
-  } else {
-    none
-  }
-
+  attachment = carried.map(first => Box.of(AttachmentTemplate.of(first.value, cases, at)))
   Template { phase, pattern, arguments, attachment }
 }
 
@@ -69,8 +64,7 @@ fn AttachmentTemplate.of(first: Attachment, cases: [Case], at: Size) -> Attachme
   }
 }
 
-// Returns an argument for each slot, from that part of the step that each case has at this
-// position.
+// Returns an argument for each slot, from one part of the cases' steps at this position.
 fn arguments_for(slots: [SlotName], cases: [Case], at: Size, part: StepPart) -> List<Argument> {
   proved require cases.size > 0,
     every case in cases {
@@ -88,6 +82,7 @@ fn arguments_for(slots: [SlotName], cases: [Case], at: Size, part: StepPart) -> 
   })
 }
 
+// Returns none if the step has no such part.
 fn values_in(step: Step, part: StepPart) -> [Text]? {
   match part {
     :sentence => step.values
@@ -120,6 +115,8 @@ internal fn Template.at(self, row: Size) -> Step {
     phase: @phase,
     pattern: @pattern,
     values: values_at(@arguments, row),
+    // With `map` in place of this `if`, a user's project can't prove the `proved require` in the
+    // closure, and so can't release a program whose claims rely on `expand` (test/install.sh).
     attachment: if @attachment is some(its) { Box.of(its.at(row)) } else { none },
   }
 }
