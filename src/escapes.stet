@@ -95,6 +95,8 @@ inline fn escaped(text: Str, place: Place) -> Text {
   out.reserve(text.size)
   for c in text.chars {
     invariant at <= text.size and _rest == text.bytes[at..]
+
+    // What's written so far reads back, and what's still to come can't join it to make an escape.
     invariant is_escaped_up_to(out, text, at, place)
 
     spec before = out

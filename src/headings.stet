@@ -26,7 +26,6 @@ internal fn for_columns(outline: Outline, background: [Step]) -> Map<Column, Tex
   } by {
     prove every step in case.steps { not step_as_read(step).mentions(heading) } by {
       own = texts_of(case)
-      prove every text in own { not mentions(text, heading) }
       step_is_clear(step, own, heading)
     }
   }

@@ -87,8 +87,6 @@ pub fn Outline.columns(self) -> Set<Column> {
       every argument in done.all_arguments() { argument.is_among(columns) }
     }
 
-    invariant every column in columns { column.cells.size == @row_tags.size }
-
     add_columns(edit columns, step.arguments)
     add_columns(edit columns, step.attached_arguments())
   }

@@ -35,9 +35,4 @@ proof fn ends_add_nothing(texts: [[u8]], start: Int, end: Int) {
   require 0 <= start <= end <= texts.size
   require every at, text in texts { start <= at < end or promises.is_empty_line(text) }
   claim non_empty_lines(texts[start..end]) == non_empty_lines(texts)
-
-  prove non_empty_lines(texts[..start]).size == 0 and non_empty_lines(texts[end..]).size == 0
-  prove non_empty_lines(texts) == non_empty_lines(texts[..end]) + non_empty_lines(texts[end..])
-  prove non_empty_lines(texts[..end])
-    == non_empty_lines(texts[..start]) + non_empty_lines(texts[start..end])
 }

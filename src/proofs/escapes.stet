@@ -169,10 +169,6 @@ proof fn plain_char(c: Char, in_cell: Bool) {
 proof fn blank_has_no_graphic(text: [u8]) {
   require is_utf8(text), is_all_blank(text)
   claim every byte in text { not is_graphic(byte) }
-
-  prove every at in 0..text.size { not is_graphic(text[at]) } by {
-    if is_graphic(text[at]) { utf8_chars_cut(text, at) }
-  }
 }
 
 proof fn graphic_text(written: [u8]) {
