@@ -23,7 +23,8 @@ pub const nothing = `\u{}`
 // would begin another part of the file.
 type Place = after_keyword | cell | tag | block | description(Size?)
 
-// Whether the character at this position in the text is written as its code point.
+// Whether the character at this position in the text is written as its code point. In a cell,
+// `escaped` first gives |, \ and a line feed the escapes that Gherkin has for them.
 inline fn needs_code_point(place: Place, text: Str, at: Size, c: Char) -> Bool {
   match place {
     :after_keyword => is_hidden(c) or is_trimmed(text, at, c) or has_at(text, at, `\u{`)
@@ -169,7 +170,7 @@ fn leading_part(text: Str) -> Size? {
 // Whether this is white space that's written as it is. An escape isn't white space, so what follows
 // one can't begin anything.
 fn is_margin(text: Str) -> Bool {
-  claim if is_blank_as_written(text) { result }
+  claim result == is_blank_as_written(text)
 
   text.char_list().all(c => c.is_space() and not is_hidden_but_for_tab(c))
 }
